@@ -1,0 +1,69 @@
+// Where a table's buckets are, and which of them a key may use. Slots are numbered in one run:
+//
+//     | front buckets | first half of the back buckets | second half | overflow |
+//
+// A key has one back bucket in each half. So the two are never the same, and with ties going to the
+// first half, they fill more evenly than two free choices would (Vöcking's "always go left").
+import splitmix
+
+pub const front_size = 64
+pub const back_size = 16
+pub const overflow_size = 64
+
+// This gives the back an eighth as many slots as the front.
+const front_buckets_per_back_pair = 4
+
+pub type Level = front | back | overflow
+
+// How tightly a table is packed at its capacity. An entry in the back stays there when its front
+// bucket gets room, so a table whose entries come and go needs more slack than one that's filled
+// once.
+pub table Packing | keys_per_front_bucket: Int {
+  turnover        | 60
+  fill_once       | 68
+}
+
+pub type Layout { front_buckets: Size, back_pairs: Size }
+  where 1 <= back_pairs <= front_buckets <= 1 << 51
+
+// The first slot of each bucket that a key may use, in the order that they're searched.
+pub data Route { front: Int, first_back: Int, second_back: Int, overflow: Int }
+
+pub fn Layout.new(capacity: Size, packing: Packing) -> Layout {
+  front_buckets = max(1, capacity.ceil_div(packing.keys_per_front_bucket))
+  Layout { front_buckets, back_pairs: front_buckets.ceil_div(front_buckets_per_back_pair) }
+}
+
+pub fn Layout.slots_in(self, level: Level) -> Int {
+  match level {
+    :front => @front_buckets * front_size
+    :back => @back_pairs * 2 * back_size
+    :overflow => overflow_size
+  }
+}
+
+pub fn Layout.slot_count(self) -> Int { @overflow_start() + overflow_size }
+
+pub fn Layout.level_of(self, slot: Int) -> Level {
+  if slot < @back_start() { :front } else if slot < @overflow_start() { :back } else { :overflow }
+}
+
+pub inline fn Layout.route(self, hash: u64) -> Route {
+  // The hash is mixed again so that the keys of one front bucket spill all over the back.
+  back_hash = splitmix.mix(hash)
+  first = pick(back_hash, @back_pairs)
+  second = @back_pairs + pick(back_hash.rotate_left(32), @back_pairs)
+
+  Route {
+    front: pick(hash, @front_buckets) * front_size,
+    first_back: @back_start() + first * back_size,
+    second_back: @back_start() + second * back_size,
+    overflow: @overflow_start(),
+  }
+}
+
+fn Layout.back_start(self) -> Int { @slots_in(:front) }
+fn Layout.overflow_start(self) -> Int { @back_start() + @slots_in(:back) }
+
+// Chooses one of `count` buckets by a hash's high bits. It needs no division and no power of two.
+inline fn pick(hash: u64, count: Size) -> Int { Int(hash.mul_high(u64(count))) }
