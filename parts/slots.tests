@@ -1,0 +1,33 @@
+fn entry(key: Text) -> Entry<Text, Int> { Entry { key, value: key.size } }
+
+test "a handle is rejected once its entry has gone, even if another takes the slot" {
+  count = each(1, 2, 3, 255, 256, 257)
+  slot = each(0, count - 1)
+  var slots = Slots<Text, Int>.new(count)
+  slots.fill(slot, entry("seal"))
+  seal = slots.handle(slot)
+  expect slots.locate(seal) == slot
+
+  expect slots.vacate(slot) == entry("seal")
+  expect slots.locate(seal) is none
+
+  slots.fill(slot, entry("walrus"))
+  expect slots.locate(seal) is none and slots.locate(slots.handle(slot)) == slot
+}
+
+test "no handle finds anything in empty slots" (stamp: u64) {
+  expect Slots<Text, Int>.new(5).locate(Handle { stamp }) is none
+}
+
+test "a slot wears out before its count can start over" {
+  var slots = Slots<Text, Int>.new(3)
+  slot = each(0..3)
+  skip_to_last_use(edit slots, slot)
+  expect not slots.is_worn_out(slot)
+
+  slots.fill(slot, entry("seal"))
+  seal = slots.handle(slot)
+  expect slots.locate(seal) == slot
+  _ = slots.vacate(slot)
+  expect slots.is_worn_out(slot) and slots.locate(seal) is none
+}
