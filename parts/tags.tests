@@ -1,0 +1,41 @@
+// The slots 0..64, 128..144 and 160..176 belong to buckets that aren't on this route.
+const route = Route { front: 64, first_back: 144, second_back: 176, overflow: 192 }
+
+fn tags_with(tag: Tag, slots: [Int], elsewhere: Tag) -> List<Tag> {
+  List.filled_by(256, slot => if slots.has(slot) { tag } else { elsewhere })
+}
+
+fn chosen_among(vacant_slots: [Int]) -> Int? { vacancy(tags_with(vacant, vacant_slots, 9), route) }
+
+test chosen_among {
+  [64]                      => 64
+  [127, 144, 145, 176, 192] => 127
+  [158, 159, 176, 192]      => 158
+  [144, 190, 191, 192]      => 190
+  [159, 176]                => 159
+  [191, 192]                => 191
+  [255]                     => 255
+  [63, 128, 143, 160, 175]  => none
+}
+
+test "a retired slot isn't vacant" {
+  expect vacancy(tags_with(vacant, [200], retired), route) == 200
+}
+
+test "a search reaches just the slots on its route" {
+  for slot in 0..256 {
+    is_on_route = slot is 64..=127 | 144..=159 | 176..=255
+    found = search(tags_with(7, [slot], 9), route, 7, _ => true)
+    expect found == if is_on_route { some(slot) } else { none }
+  }
+}
+
+test "a search goes on past other keys that have the same tag" {
+  wanted = each(64, 127, 150, 191, 255)
+  expect search(List.filled(256, Tag(7)), route, 7, slot => slot == wanted) == wanted
+}
+
+test "no key's tag means vacant or retired" {
+  tag = tag_of(each(0, 1, 2, 0x1_0000, 0x1_0001))
+  expect tag != vacant and tag != retired
+}
