@@ -1,9 +1,110 @@
 // A hash table whose entries never move, so that other structures can refer to them by very small
 // handles.
+//
+// It uses iceberg hashing. A new key goes in its one large front bucket if that has room, or else
+// in the emptier of its two small back buckets, or else in a little overflow area that all keys
+// share.
 
 pub module
 
 import ./parts/hashing
+import ./parts/layout { Layout }
+import ./parts/slots { Slots }
+import ./parts/tags { Tag }
 
 pub trait Hashed = hashing.Hashed
 pub type Hasher = hashing.Hasher
+pub type Packing = layout.Packing
+pub type Handle<V> = slots.Handle<V>
+pub type Entry<K, V> = slots.Entry<K, V>
+
+pub type Table<K: Hashed + Equal + Owned, V: Owned> {
+  pub readonly capacity: Size,
+  pub readonly size: Size,
+  seed: u64,
+  layout: Layout,
+  tags: List<Tag>,
+  slots: Slots<K, V>,
+} where size <= capacity
+
+// Why a new key wasn't stored. `full` means that the table is at its capacity. `crowded` means that
+// it isn't, but that every slot which this key may use is taken.
+pub type NoRoom = full | crowded
+
+NoRoom is Shown {
+  fn text(self) -> Text {
+    match self {
+      :full => "the table is at its capacity"
+      :crowded => "the key's buckets and the overflow area are all full"
+    }
+  }
+}
+
+// Makes an empty table for up to `capacity` entries, and allocates all of its slots. Anyone who
+// knows the seed can choose keys that crowd others out, so pass `Random.bytes(8).load_le64(0)`
+// unless you need the same slots on every run.
+pub fn Table.new(capacity: Size, seed: u64, packing: Packing = :turnover) -> Table<K, V> {
+  buckets = Layout(capacity, packing)
+
+  Table {
+    capacity,
+    size: 0,
+    seed,
+    layout: buckets,
+    tags: List.filled(buckets.slot_count(), tags.vacant),
+    slots: Slots(buckets.slot_count()),
+  }
+}
+
+// Stores a value under a key, and returns the entry's handle. If the key is there already, only its
+// value is replaced, so it keeps its handle. A failure changes nothing.
+pub fn Table.put(edit self, take key: K, take value: V) -> ignorable Handle<V> fails NoRoom {
+  hash = hashing.hash_of(key, @seed)
+  if @search(key, hash) is some(slot) {
+    @slots.set_value(slot, value)
+    return @slots.handle(slot)
+  }
+
+  if @size == @capacity { fail :full }
+  slot = tags.vacancy(@tags, @layout.route(hash)) else fail :crowded
+  @slots.fill(slot, Entry { key, value })
+  @tags[slot] = tags.tag_of(hash)
+  @size += 1
+  @slots.handle(slot)
+}
+
+// Returns the key's value itself, so `if edit table.get(key) is some(value)` can change it in
+// place.
+pub fn Table.get(self, key: K) -> edit V? { @slots.value(try @slot_of(key)) }
+
+pub fn Table.has(self, key: K) -> Bool { @slot_of(key) is not none }
+
+// Removes a key and returns its value. Every handle to the entry is rejected from then on.
+pub fn Table.remove(edit self, key: K) -> ignorable V? { @vacate(try @slot_of(key)).value }
+
+pub fn Table.handle_of(self, key: K) -> Handle<V>? { @slots.handle(try @slot_of(key)) }
+
+// Like `get`, but by a handle, with no hashing. Returns none if the entry has been removed.
+pub fn Table.at(self, handle: Handle<V>) -> edit V? { @slots.value(try @slots.locate(handle)) }
+
+pub fn Table.key_at(self, handle: Handle<V>) -> read K? {
+  (try @slots.entry(try @slots.locate(handle))).key
+}
+
+// Removes a handle's entry and returns it, or returns none if it had been removed already.
+pub fn Table.remove_at(edit self, handle: Handle<V>) -> ignorable Entry<K, V>? {
+  @vacate(try @slots.locate(handle))
+}
+
+inline fn Table.slot_of(self, key: K) -> Int? { @search(key, hashing.hash_of(key, @seed)) }
+
+inline fn Table.search(self, key: K, hash: u64) -> Int? {
+  tags.search(@tags, @layout.route(hash), tags.tag_of(hash), slot => @slots.holds(slot, key))
+}
+
+fn Table.vacate(edit self, slot: Int) -> Entry<K, V> {
+  entry = @slots.vacate(slot)
+  @tags[slot] = if @slots.is_worn_out(slot) { tags.retired } else { tags.vacant }
+  @size -= 1
+  entry
+}

@@ -15,11 +15,11 @@ pub type Hasher { state: u64 }
 //     }
 pub trait Hashed { hash(self, hasher: Hasher) -> Hasher uses nothing }
 
-pub fn hash_of<K: Hashed>(key: read K, seed: u64) -> u64 {
+pub fn hash_of<K: Hashed>(key: K, seed: u64) -> u64 {
   Hashed.hash(key, Hasher { state: seed }).state
 }
 
-pub fn Hasher.add<T: Hashed>(self, part: read T) -> Hasher { Hashed.hash(part, self) }
+pub fn Hasher.add<T: Hashed>(self, part: T) -> Hasher { Hashed.hash(part, self) }
 
 // Adds a run of bytes, much faster than one at a time. It uses SipHash since a table refuses keys
 // that collide too often, and the quicker hashes have collisions that work for every seed.

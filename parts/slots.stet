@@ -33,6 +33,10 @@ pub fn Slots.entry(self, slot: Int) -> read Entry<K, V>? { try @entries[slot] }
 
 pub fn Slots.value(self, slot: Int) -> edit V? { (try @entries[slot]).value }
 
+pub fn Slots.holds<K: Owned + Equal, V>(self, slot: Int, key: K) -> Bool {
+  @entries[slot] is some(entry) and entry.key == key
+}
+
 pub fn Slots.handle(self, slot: Int) -> Handle<V> { Handle { stamp: @stamps[slot] } }
 
 // Returns the slot of a handle's entry, or none if the entry has been removed.
@@ -45,6 +49,11 @@ pub fn Slots.fill(edit self, slot: Int, take entry: Entry<K, V>) {
   require @entries[slot] is none, not @is_worn_out(slot)
 
   @entries[slot] = entry
+}
+
+pub fn Slots.set_value(edit self, slot: Int, take value: V) {
+  edit entry = @entries[slot] else panic("only a slot with an entry has its value set")
+  entry.value = value
 }
 
 pub fn Slots.vacate(edit self, slot: Int) -> Entry<K, V> {
