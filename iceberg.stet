@@ -9,18 +9,23 @@ pub module
 
 import ./parts/hashing
 import ./parts/layout { Layout }
+import ./parts/occupancy
 import ./parts/slots { Slots }
 import ./parts/tags { Tag }
 
 pub trait Hashed = hashing.Hashed
 pub type Hasher = hashing.Hasher
 pub type Packing = layout.Packing
+pub type Level = layout.Level
+pub type Occupancy = occupancy.Occupancy
+pub type LevelOccupancy = occupancy.LevelOccupancy
 pub type Handle<V> = slots.Handle<V>
 pub type Entry<K, V> = slots.Entry<K, V>
 
 pub type Table<K: Hashed + Equal + Owned, V: Owned> {
   pub readonly capacity: Size,
   pub readonly size: Size,
+  pub readonly occupancy: Occupancy,
   seed: u64,
   layout: Layout,
   tags: List<Tag>,
@@ -49,6 +54,7 @@ pub fn Table.new(capacity: Size, seed: u64, packing: Packing = :turnover) -> Tab
   Table {
     capacity,
     size: 0,
+    occupancy: occupancy.empty(buckets),
     seed,
     layout: buckets,
     tags: List.filled(buckets.slot_count(), tags.vacant),
@@ -70,6 +76,7 @@ pub fn Table.put(edit self, take key: K, take value: V) -> ignorable Handle<V> f
   @slots.fill(slot, Entry { key, value })
   @tags[slot] = tags.tag_of(hash)
   @size += 1
+  @occupancy.of(@layout.level_of(slot)).used += 1
   @slots.handle(slot)
 }
 
@@ -91,6 +98,10 @@ pub fn Table.key_at(self, handle: Handle<V>) -> read K? {
   (try @slots.entry(try @slots.locate(handle))).key
 }
 
+pub fn Table.level_at(self, handle: Handle<V>) -> Level? {
+  @layout.level_of(try @slots.locate(handle))
+}
+
 // Removes a handle's entry and returns it, or returns none if it had been removed already.
 pub fn Table.remove_at(edit self, handle: Handle<V>) -> ignorable Entry<K, V>? {
   @vacate(try @slots.locate(handle))
@@ -104,7 +115,16 @@ inline fn Table.search(self, key: K, hash: u64) -> Int? {
 
 fn Table.vacate(edit self, slot: Int) -> Entry<K, V> {
   entry = @slots.vacate(slot)
-  @tags[slot] = if @slots.is_worn_out(slot) { tags.retired } else { tags.vacant }
+  edit figures = @occupancy.of(@layout.level_of(slot))
+  figures.used -= 1
   @size -= 1
+
+  if @slots.is_worn_out(slot) {
+    @tags[slot] = tags.retired
+    figures.slots -= 1
+  } else {
+    @tags[slot] = tags.vacant
+  }
+
   entry
 }
