@@ -12,6 +12,7 @@ import ./parts/layout { Layout }
 import ./parts/occupancy
 import ./parts/slots { Slots }
 import ./parts/tags { Tag }
+import ./parts/tiny_refs
 
 pub trait Hashed = hashing.Hashed
 pub type Hasher = hashing.Hasher
@@ -20,6 +21,7 @@ pub type Level = layout.Level
 pub type Occupancy = occupancy.Occupancy
 pub type LevelOccupancy = occupancy.LevelOccupancy
 pub type Handle<V> = slots.Handle<V>
+pub type TinyRef = tiny_refs.TinyRef
 pub type Entry<K, V> = slots.Entry<K, V>
 
 pub type Table<K: Hashed + Equal + Owned, V: Owned> {
@@ -105,6 +107,19 @@ pub fn Table.level_at(self, handle: Handle<V>) -> Level? {
 // Removes a handle's entry and returns it, or returns none if it had been removed already.
 pub fn Table.remove_at(edit self, handle: Handle<V>) -> ignorable Entry<K, V>? {
   @vacate(try @slots.locate(handle))
+}
+
+pub fn Table.tiny_ref_of(self, key: K) -> TinyRef? {
+  hash = hashing.hash_of(key, @seed)
+  tiny_refs.encode(@layout.route(hash), try @search(key, hash))
+}
+
+// Like `get`, but it reads just the one slot that the reference names, and returns none if the key
+// isn't in it. If a key is removed and put back, its old reference may or may not find the new
+// entry.
+pub fn Table.follow(self, key: K, tiny_ref: TinyRef) -> edit V? {
+  slot = try tiny_refs.decode(@layout.route(hashing.hash_of(key, @seed)), tiny_ref)
+  if @slots.holds(slot, key) { @slots.value(slot) } else { none }
 }
 
 inline fn Table.slot_of(self, key: K) -> Int? { @search(key, hashing.hash_of(key, @seed)) }

@@ -26,8 +26,32 @@ pub table Packing | keys_per_front_bucket: Int {
 pub type Layout { front_buckets: Size, back_pairs: Size }
   where 1 <= back_pairs <= front_buckets <= 1 << 51
 
+// A slot's number. It isn't a Size, since a layout has more slots than its capacity.
+pub type Slot = Int where 0 <= it < 1 << 58
+
 // The first slot of each bucket that a key may use, in the order that they're searched.
-pub data Route { front: Int, first_back: Int, second_back: Int, overflow: Int }
+pub data Route { front: Slot, first_back: Slot, second_back: Slot, overflow: Slot }
+
+pub fn Route.has(self, slot: Int) -> Bool {
+  @has_in_front(slot)
+    or @has_in_first_back(slot)
+    or @has_in_second_back(slot)
+    or @has_in_overflow(slot)
+}
+
+pub fn Route.has_in_front(self, slot: Int) -> Bool { @front <= slot < @front + front_size }
+
+pub fn Route.has_in_first_back(self, slot: Int) -> Bool {
+  @first_back <= slot < @first_back + back_size
+}
+
+pub fn Route.has_in_second_back(self, slot: Int) -> Bool {
+  @second_back <= slot < @second_back + back_size
+}
+
+pub fn Route.has_in_overflow(self, slot: Int) -> Bool {
+  @overflow <= slot < @overflow + overflow_size
+}
 
 pub fn Layout.new(capacity: Size, packing: Packing) -> Layout {
   front_buckets = max(1, capacity.ceil_div(packing.keys_per_front_bucket))

@@ -40,3 +40,7 @@ test "the keys of one front bucket use every pair of back buckets" {
 
   expect pairs.size == 16
 }
+
+test "the largest capacity has a route, though it has more than 2^56 slots" {
+  expect Layout(1 << 56, each(Packing.all)).route(1).overflow > 1 << 56
+}

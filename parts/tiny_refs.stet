@@ -1,0 +1,36 @@
+// One-byte references. A key can only be in the slots of its own route, so it's enough to number
+// those: the front bucket first, then the two back buckets, and then the overflow area.
+import ./layout { Route, back_size, front_size, overflow_size }
+
+// Says which of a key's slots holds its entry, so it means nothing without the key. A byte from 160
+// up names no slot, and you can use those as marks of your own.
+pub data TinyRef { byte: u8 }
+
+const first_back_byte = front_size
+const second_back_byte = first_back_byte + back_size
+const overflow_byte = second_back_byte + back_size
+const unused_byte = overflow_byte + overflow_size
+
+pub inline fn encode(route: Route, slot: Int) -> TinyRef {
+  require route.has(slot)
+
+  byte = if route.has_in_front(slot) {
+    slot - route.front
+  } else if route.has_in_first_back(slot) {
+    first_back_byte + (slot - route.first_back)
+  } else if route.has_in_second_back(slot) {
+    second_back_byte + (slot - route.second_back)
+  } else {
+    overflow_byte + (slot - route.overflow)
+  }
+
+  TinyRef { byte: u8(byte) }
+}
+
+pub inline fn decode(route: Route, tiny_ref: TinyRef) -> Int? {
+  byte = Int(tiny_ref.byte)
+  if byte < first_back_byte { return route.front + byte }
+  if byte < second_back_byte { return route.first_back + (byte - first_back_byte) }
+  if byte < overflow_byte { return route.second_back + (byte - second_back_byte) }
+  if byte < unused_byte { route.overflow + (byte - overflow_byte) } else { none }
+}

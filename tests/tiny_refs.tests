@@ -1,0 +1,31 @@
+import iceberg { TinyRef }
+import ./keys { clash, table_of_clashes }
+
+test "of all 256 bytes, just a key's own reference finds it" {
+  map = table_of_clashes(160)
+  for id in 0..160 {
+    own = try map.tiny_ref_of(clash(id))
+    expect own.byte < 160
+    for byte in 0..256 {
+      found = map.follow(clash(id), TinyRef { byte: u8(byte) })
+      expect found == if byte == own.byte { some(id) } else { none }
+    }
+  }
+}
+
+test "a removed key's reference doesn't find the key that takes its slot" {
+  var map = table_of_clashes(160)
+  key = clash(each(0, 64, 65, 159))
+  stale = try map.tiny_ref_of(key)
+  map.remove(key)
+  expect map.follow(key, stale) is none and map.tiny_ref_of(key) is none
+
+  map.put(clash(500), 500)
+  expect map.tiny_ref_of(clash(500)) == stale and map.follow(key, stale) is none
+}
+
+test "a value can be changed through its reference" {
+  var map = table_of_clashes(1)
+  if edit map.follow(clash(0), try map.tiny_ref_of(clash(0))) is some(value) { value = 7 }
+  expect map.get(clash(0)) == 7
+}
