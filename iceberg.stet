@@ -93,6 +93,17 @@ pub fn Table.remove(edit self, key: K) -> ignorable V? { @vacate(try @slot_of(ke
 
 pub fn Table.handle_of(self, key: K) -> Handle<V>? { @slots.handle(try @slot_of(key)) }
 
+// Looks a key up by a stand-in that adds the same parts to a Hasher, which saves building the key.
+// `get` copies a Str into a Text, and `handle_by(word, key => key == word)` doesn't.
+pub fn Table.handle_by(self, stand_in: any Hashed, is_key: pure fn(K) -> Bool) -> Handle<V>? {
+  hash = hashing.hash_of(stand_in, @seed)
+  found = tags.search(@tags, @layout.route(hash), tags.tag_of(hash), slot => {
+    @slots.entry(slot) is some(entry) and is_key(entry.key)
+  })
+
+  @slots.handle(try found)
+}
+
 // Like `get`, but by a handle, with no hashing. Returns none if the entry has been removed.
 pub fn Table.at(self, handle: Handle<V>) -> edit V? { @slots.value(try @slots.locate(handle)) }
 

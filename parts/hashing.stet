@@ -77,6 +77,10 @@ pub Text is Hashed {
   fn hash(self, hasher: Hasher) -> Hasher { hasher.add_bytes(self) }
 }
 
+pub Str is Hashed {
+  fn hash(self, hasher: Hasher) -> Hasher { hasher.add_bytes(self) }
+}
+
 pub Pair<A: Hashed, B: Hashed> is Hashed {
   fn hash(self, hasher: Hasher) -> Hasher { hasher.add(self.0).add(self.1) }
 }

@@ -64,3 +64,14 @@ test "a value needn't be copyable, and may hold a handle into its own table" {
   links.put((0, "first"), Link { next: last })
   expect (try links.remove((0, "first"))).next == last
 }
+
+test "a key can be looked up by borrowed text" {
+  var depths = Table<(Int, Text), Int>.new(10, seed: 1)
+  seal = depths.put((1, "seal"), 600)
+  for word in "seal orca".words() {
+    found = depths.handle_by((1, word), key => key.0 == 1 and key.1 == word)
+    expect found == if word == "seal" { some(seal) } else { none }
+  }
+
+  expect depths.handle_by((1, "seal"), _ => false) is none
+}
