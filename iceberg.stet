@@ -133,6 +133,21 @@ pub fn Table.follow(self, key: K, tiny_ref: TinyRef) -> edit V? {
   if @slots.holds(slot, key) { @slots.value(slot) } else { none }
 }
 
+// Calls `visit` on every entry, in an order that depends on the seed. It stops if `visit` fails.
+pub fn Table.each<K, V, E>(self, visit: fn(Handle<V>, K, V) fails E) fails E {
+  for slot in 0..@slots.count() {
+    if @slots.entry(slot) is some(entry) { visit(@slots.handle(slot), entry.key, entry.value) }
+  }
+}
+
+// Removes the entries for which `keep` returns false. The others stay where they are.
+pub fn Table.retain(edit self, keep: fn(K, V) -> Bool) {
+  for slot in 0..@slots.count() {
+    is_unwanted = @slots.entry(slot) is some(entry) and not keep(entry.key, entry.value)
+    if is_unwanted { _ = @vacate(slot) }
+  }
+}
+
 inline fn Table.slot_of(self, key: K) -> Int? { @search(key, hashing.hash_of(key, @seed)) }
 
 inline fn Table.search(self, key: K, hash: u64) -> Int? {

@@ -1,0 +1,36 @@
+import ./keys { clash, table_of_clashes }
+
+test "each visits every level's entries once" {
+  map = table_of_clashes(160)
+  var ids = List<Int>()
+  map.each((handle, key, value) => {
+    expect map.handle_of(key) == handle and value == key.id
+    ids.push(key.id)
+  })
+
+  expect ids.sorted() == List.filled_by(160, id => id)
+}
+
+data Enough {}
+
+test "each stops at its closure's first failure" {
+  var visits = 0
+  expect table_of_clashes(5).each((_, _, _) => {
+    visits += 1
+    if visits == 2 { fail Enough {} }
+  }) fails Enough {}
+
+  expect visits == 2
+}
+
+test "retain rejects the handles of what it removes, and keeps the others" {
+  var map = table_of_clashes(0)
+  handles = List.filled_by(160, id => map.put(clash(id), id))
+  map.retain((_, value) => value % 4 == 1)
+  expect map.size == 40
+
+  for id in 200..320 { map.put(clash(id), id) }
+  for id, handle in handles {
+    expect map.at(handle) == if id % 4 == 1 { some(id) } else { none }
+  }
+}
