@@ -1,4 +1,5 @@
 // These tests reach inside the table. Those in tests/ see only what a user would.
+import random
 
 test "a worn-out slot is retired, and the table carries on without it" {
   var map = Table<Int, Int>.new(60, seed: 1)  // This has one front bucket, which starts at slot 0.
@@ -12,4 +13,117 @@ test "a worn-out slot is retired, and the table carries on without it" {
   expect map.slots.locate(map.put(1, 30)) == 1
   expect map.at(oldest) is none and map.at(last) is none and map.get(1) == 30
   expect map.occupancy.front == LevelOccupancy { used: 1, slots: 63 }
+}
+
+// Keys share a hash when their ids are equal modulo `families`.
+data Name { id: Int, families: Int }
+
+Name is Hashed {
+  fn hash(self, hasher: Hasher) -> Hasher { hasher.add(@id % @families) }
+}
+
+data Placed { value: Int, slot: Int, level: Level, handle: Handle<Int>, tiny_ref: TinyRef }
+
+// The plain version of the table. All that it takes from the real one is where a key's buckets are.
+type Model {
+  entries: Map<Name, Placed> = Map(),
+  taken: Set<Int> = Set(),
+  stale: List<Handle<Int>> = [],
+}
+
+fn Model.free_slots(self, start: Int, count: Int) -> List<Int> {
+  List.filled_by(count, i => start + i).filter(slot => not @taken.has(slot))
+}
+
+// The level that a new key belongs on, and the slots there that it may get.
+fn Model.choices(self, route: layout.Route) -> (Level, List<Int>) {
+  front = @free_slots(route.front, 64)
+  if not front.is_empty() { return (:front, front) }
+
+  first = @free_slots(route.first_back, 16)
+  second = @free_slots(route.second_back, 16)
+  if first.is_empty() and second.is_empty() { return (:overflow, @free_slots(route.overflow, 64)) }
+  if first.size >= second.size { (:back, first) } else { (:back, second) }
+}
+
+fn Model.put(edit self, edit map: Table<Name, Int>, key: Name, value: Int) {
+  if edit @entries.get(key) is some(placed) {
+    placed.value = value
+    expect map.put(key, value) == placed.handle
+    return
+  }
+
+  (level, choices) = @choices(map.layout.route(hashing.hash_of(key, map.seed)))
+  if @entries.size == map.capacity {
+    expect map.put(key, value) fails :full
+  } else if choices.is_empty() {
+    expect map.put(key, value) fails :crowded
+  } else {
+    handle = map.put(key, value)
+    slot = map.slots.locate(handle) else panic("a new handle has no slot")
+    tiny_ref = map.tiny_ref_of(key) else panic("a new key has no reference")
+    expect choices.has(slot)
+    @taken.add(slot)
+    @entries[key] = Placed { value, slot, level, handle, tiny_ref }
+  }
+}
+
+fn Model.remove(edit self, edit map: Table<Name, Int>, key: Name, by_handle: Bool) {
+  placed = @entries.swap_remove(key) else {
+    expect not map.has(key) and map.remove(key) is none
+    return
+  }
+
+  removed = if by_handle { map.remove_at(placed.handle)?.value } else { map.remove(key) }
+  expect removed == placed.value
+  expect not map.has(key) and map.follow(key, placed.tiny_ref) is none
+  _ = @taken.swap_remove(placed.slot)
+  @stale.push(placed.handle)
+}
+
+fn Model.compare(self, map: Table<Name, Int>) {
+  expect map.size == @entries.size
+  expect @stale.all(handle => map.at(handle) is none)
+
+  for key, placed in @entries {
+    expect map.slots.locate(placed.handle) == placed.slot
+    expect map.level_at(placed.handle) == placed.level and map.key_at(placed.handle) == key
+    expect map.handle_of(key) == placed.handle and map.tiny_ref_of(key) == placed.tiny_ref
+    expect map.get(key) == placed.value and map.at(placed.handle) == placed.value
+    expect map.follow(key, placed.tiny_ref) == placed.value
+  }
+
+  for level in Level.all {
+    expect map.occupancy.of(level).used == @entries.count((_, placed) => placed.level == level)
+  }
+}
+
+// Each round mostly puts or mostly removes, so the table fills, drains and fills again.
+fn run_against_model(capacity: Size, families: Int, packing: Packing, seed: u64) {
+  var map = Table<Name, Int>.new(capacity, seed, packing), model = Model {}, rng = random.new(seed)
+  for percent_puts in [100, 70, 10, 90, 50] {
+    for _ in 0..2 * capacity + 2 {
+      key = Name { id: rng.below(2 * capacity + 2), families }
+      if rng.below(100) < percent_puts {
+        model.put(edit map, key, rng.below(1_000_000))
+      } else {
+        model.remove(edit map, key, by_handle: rng.below(2) == 0)
+      }
+    }
+
+    model.compare(map)
+  }
+}
+
+test "it agrees with the model, whether keys collide always, often or by chance" {
+  run_against_model(500, families: each(1, 3, 20, 1_000_000), packing: each(Packing.all), seed: 1)
+}
+
+test "it agrees with the model on generated tables" (
+  capacity: u8,
+  families: u8,
+  packing: Packing,
+  seed: u64,
+) {
+  run_against_model(capacity, Int(families) + 1, packing, seed)
 }
