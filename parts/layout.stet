@@ -17,7 +17,7 @@ pub type Level = front | back | overflow
 
 // How tightly a table is packed at its capacity. An entry in the back stays there when its front
 // bucket gets room, so a table whose entries come and go needs more slack than one that's filled
-// once.
+// once. bench/turnover.stet tries both figures.
 pub table Packing | keys_per_front_bucket: Int {
   turnover        | 60
   fill_once       | 68
