@@ -73,6 +73,19 @@ pub fn Layout.level_of(self, slot: Int) -> Level {
 }
 
 pub inline fn Layout.route(self, hash: u64) -> Route {
+  claim every slot: Int {
+    if result.has_in_front(slot) { @level_of(slot) == :front }
+  }
+
+  claim every slot: Int {
+    if result.has_in_first_back(slot) or result.has_in_second_back(slot) {
+      @level_of(slot) == :back
+    }
+  }
+
+  claim @level_of(result.overflow) == :overflow and result.overflow + overflow_size == @slot_count()
+  claim result.first_back + back_size <= result.second_back
+
   // The hash is mixed again so that the keys of one front bucket spill all over the back.
   back_hash = splitmix.mix(hash)
   first = pick(back_hash, @back_pairs)
@@ -90,4 +103,8 @@ fn Layout.back_start(self) -> Int { @slots_in(:front) }
 fn Layout.overflow_start(self) -> Int { @back_start() + @slots_in(:back) }
 
 // Chooses one of `count` buckets by a hash's high bits. It needs no division and no power of two.
-inline fn pick(hash: u64, count: Size) -> Int { Int(hash.mul_high(u64(count))) }
+inline fn pick(hash: u64, count: Size) -> Int {
+  claim if count > 0 { 0 <= result < count }
+
+  Int(hash.mul_high(u64(count)))
+}

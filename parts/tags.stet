@@ -5,7 +5,7 @@
 // With 8 bits, one search in four would read a wrong entry from a full front bucket, and each such
 // read is a cache miss.
 import masks
-import ./layout { Route, back_size, front_size }
+import ./layout { Route, back_size, front_size, overflow_size }
 
 pub type Tag = u16
 
@@ -17,6 +17,13 @@ pub fn tag_of(hash: u64) -> Tag { max(u16.wrap(hash), retired + 1) }
 
 // Returns a slot on the route that has this tag, and that `is_match` accepts.
 pub inline fn search(tags: [Tag], route: Route, tag: Tag, is_match: fn(Int) -> Bool) -> Int? {
+  claim if result is some(slot) { route.has(slot) and tags[slot] == tag and is_match(slot) }
+  claim if result is none {
+    every slot in 0..tags.size {
+      if route.has(slot) and tags[slot] == tag { not is_match(slot) }
+    }
+  }
+
   first_match(route.front, large_mask(tags, route.front, tag), is_match)
     else first_match(route.first_back, small_mask(tags, route.first_back, tag), is_match)
     else first_match(route.second_back, small_mask(tags, route.second_back, tag), is_match)
@@ -26,6 +33,21 @@ pub inline fn search(tags: [Tag], route: Route, tag: Tag, is_match: fn(Int) -> B
 // Chooses the slot for a new key: in its front bucket, or else in the emptier of its back buckets,
 // or else in the overflow area. Returns none if they're all full.
 pub inline fn vacancy(tags: [Tag], route: Route) -> Int? {
+  spec front_is_full = is_full(tags, route.front, front_size)
+  spec back_is_full =
+    is_full(tags, route.first_back, back_size) and is_full(tags, route.second_back, back_size)
+
+  claim if result is some(slot) {
+    route.has(slot) and tags[slot] == vacant
+  } else {
+    front_is_full and back_is_full and is_full(tags, route.overflow, overflow_size)
+  }
+
+  claim if result is some(slot) and not route.has_in_front(slot) {
+    front_is_full
+      and (route.has_in_first_back(slot) or route.has_in_second_back(slot) or back_is_full)
+  }
+
   front = large_mask(tags, route.front, vacant)
   if front != 0 { return route.front + masks.first_set_bit(front) }
 
@@ -42,10 +64,24 @@ pub inline fn vacancy(tags: [Tag], route: Route) -> Int? {
 }
 
 inline fn first_match(start: Int, candidates: u64, is_match: fn(Int) -> Bool) -> Int? {
+  claim if result is some(slot) { has_bit(candidates, slot - start) and is_match(slot) }
+  claim if result is none {
+    every slot in start..start + 64 {
+      if has_bit(candidates, slot - start) { not is_match(slot) }
+    }
+  }
+
   var left = candidates
+  spec var done = 0
   while left != 0 {
+    invariant every k in 0..64 { has_bit(left, k) == (k >= done and has_bit(candidates, k)) }
+    invariant every tried in start..start + done {
+      if has_bit(candidates, tried - start) { not is_match(tried) }
+    }
+
     slot = start + masks.first_set_bit(left)
     if is_match(slot) { return slot }
+    spec done = slot - start + 1
     left = masks.clear_first_set_bit(left)
   }
 
@@ -54,12 +90,23 @@ inline fn first_match(start: Int, candidates: u64, is_match: fn(Int) -> Bool) ->
 
 // Returns a bit for each slot of a front bucket or of the overflow area, set if it has this tag.
 inline fn large_mask(tags: [Tag], start: Int, tag: Tag) -> u64 {
+  claim every slot in start..start + 64 { has_bit(result, slot - start) == (tags[slot] == tag) }
+
   bucket = tags[start..start + front_size]
   masks.bitmask_x64(lane => bucket[lane] == tag)
 }
 
 // The same for a back bucket.
 inline fn small_mask(tags: [Tag], start: Int, tag: Tag) -> u64 {
+  claim result < 1 << 16
+  claim every slot in start..start + 16 { has_bit(result, slot - start) == (tags[slot] == tag) }
+
   bucket = tags[start..start + back_size]
   masks.bitmask_x16(lane => bucket[lane] == tag)
+}
+
+spec fn is_full(tags: [Tag], start: Int, size: Int) -> Bool {
+  start >= 0
+    and start + size <= tags.size
+    and every slot in start..start + size { tags[slot] != vacant }
 }
