@@ -33,6 +33,8 @@ pub type Table<K: Hashed + Equal + Owned, V: Owned> {
   tags: List<Tag>,
   slots: Slots<K, V>,
 } where size <= capacity
+  // A handle that has expired is never revived.
+  claim every pub method except [get, at, follow] { @slots.keeps_expired(old @slots) }
 
 // Why a new key wasn't stored. `full` means that the table is at its capacity. `crowded` means that
 // it isn't, but that every slot which this key may use is taken.
@@ -67,6 +69,9 @@ pub fn Table.new(capacity: Size, seed: u64, packing: Packing = :turnover) -> Tab
 // Stores a value under a key, and returns the entry's handle. If the key is there already, only its
 // value is replaced, so it keeps its handle. A failure changes nothing.
 pub fn Table.put(edit self, take key: K, take value: V) -> ignorable Handle<V> fails NoRoom {
+  claim every handle: Handle<V> { @keeps_in_place(handle, old self) }
+  claim if fails { identical(self, old self) }
+
   hash = hashing.hash_of(key, @seed)
   if @search(key, hash) is some(slot) {
     @slots.set_value(slot, value)
@@ -89,7 +94,17 @@ pub fn Table.get(self, key: K) -> edit V? { @slots.value(try @slot_of(key)) }
 pub fn Table.has(self, key: K) -> Bool { @slot_of(key) is not none }
 
 // Removes a key and returns its value. Every handle to the entry is rejected from then on.
-pub fn Table.remove(edit self, key: K) -> ignorable V? { @vacate(try @slot_of(key)).value }
+pub fn Table.remove(edit self, key: K) -> ignorable V? {
+  claim every handle: Handle<V> {
+    if (old self).handle_of(key) == handle {
+      @has_expired(handle)
+    } else {
+      @keeps_in_place(handle, old self)
+    }
+  }
+
+  @vacate(try @slot_of(key)).value
+}
 
 pub fn Table.handle_of(self, key: K) -> Handle<V>? { @slots.handle(try @slot_of(key)) }
 
@@ -117,6 +132,10 @@ pub fn Table.level_at(self, handle: Handle<V>) -> Level? {
 
 // Removes a handle's entry and returns it, or returns none if it had been removed already.
 pub fn Table.remove_at(edit self, handle: Handle<V>) -> ignorable Entry<K, V>? {
+  claim (result is none) == ((old self).at(handle) is none)
+  claim if result is not none { @has_expired(handle) }
+  claim every other: Handle<V> { other == handle or @keeps_in_place(other, old self) }
+
   @vacate(try @slots.locate(handle))
 }
 
@@ -142,7 +161,12 @@ pub fn Table.each<K, V, E>(self, visit: fn(Handle<V>, K, V) fails E) fails E {
 
 // Removes the entries for which `keep` returns false. The others stay where they are.
 pub fn Table.retain(edit self, keep: fn(K, V) -> Bool) {
+  claim every handle: Handle<V> { @keeps_in_place(handle, old self) or @has_expired(handle) }
+
   for slot in 0..@slots.count() {
+    invariant @slots.keeps_expired(old @slots)
+    invariant every handle: Handle<V> { @keeps_in_place(handle, old self) or @has_expired(handle) }
+
     is_unwanted = @slots.entry(slot) is some(entry) and not keep(entry.key, entry.value)
     if is_unwanted { _ = @vacate(slot) }
   }
@@ -168,4 +192,14 @@ fn Table.vacate(edit self, slot: Int) -> Entry<K, V> {
   }
 
   entry
+}
+
+// The claims above are written in terms of these definitions.
+
+pub spec fn Table.has_expired(self, handle: Handle<V>) -> Bool { @slots.has_expired(handle) }
+
+// If the handle had an entry before, it still leads to the same slot, and that has the same key.
+pub spec fn Table.keeps_in_place(self, handle: Handle<V>, before: Table<K, V>) -> Bool {
+  slot = before.slots.locate(handle) else return true
+  @slots.locate(handle) == slot and @key_at(handle) == before.key_at(handle)
 }

@@ -18,8 +18,13 @@ pub type Slots<K: Owned, V: Owned> {
   stamps: List<u64>,
   number_mask: u64,
 } where stamps.size == entries.size
+  claim (@number_mask & (@number_mask +% 1)) == 0 and @number_mask < 1 << 57
+  claim every slot, stamp in @stamps { (stamp & @number_mask) == slot }
 
 pub fn Slots.new(count: Size) -> Slots<K, V> {
+  claim result.count() == count
+  claim every slot in 0..count { result.entry(slot) is none and not result.is_worn_out(slot) }
+
   Slots {
     entries: List.filled_by(count, _ => none),
     stamps: List.filled_by(count, slot => u64(slot)),
@@ -41,6 +46,11 @@ pub fn Slots.handle(self, slot: Int) -> Handle<V> { Handle { stamp: @stamps[slot
 
 // Returns the slot of a handle's entry, or none if the entry has been removed.
 pub inline fn Slots.locate(self, handle: Handle<V>) -> Int? {
+  claim if @has_expired(handle) { result is none }
+  claim every slot in 0..@count() {
+    (result == slot) == (@handle(slot) == handle and @entry(slot) is not none)
+  }
+
   slot = Int(handle.stamp & @number_mask)
   if @stamps.get(slot) == handle.stamp and @entries[slot] is not none { slot } else { none }
 }
@@ -57,6 +67,9 @@ pub fn Slots.set_value(edit self, slot: Int, take value: V) {
 }
 
 pub fn Slots.vacate(edit self, slot: Int) -> Entry<K, V> {
+  claim @has_expired((old self).handle(slot))
+  claim @keeps_expired(old self)
+
   entry = @entries[slot].take() else panic("only a slot with an entry is vacated")
   @stamps[slot] += @number_mask + 1
   entry
@@ -65,3 +78,15 @@ pub fn Slots.vacate(edit self, slot: Int) -> Entry<K, V> {
 // Whether a slot's count has run out. It mustn't be filled again, since starting over at 0 would
 // revive its old handles.
 pub fn Slots.is_worn_out(self, slot: Int) -> Bool { @stamps[slot] >= ~@number_mask }
+
+// Whether a handle's slot has moved on to a later count.
+pub spec fn Slots.has_expired(self, handle: Handle<V>) -> Bool {
+  slot = handle.stamp & @number_mask
+  slot < @stamps.size and handle.stamp < @stamps[slot]
+}
+
+pub spec fn Slots.keeps_expired(self, before: Slots<K, V>) -> Bool {
+  every handle: Handle<V> {
+    if before.has_expired(handle) { @has_expired(handle) }
+  }
+}
