@@ -35,6 +35,9 @@ pub type Table<K: Hashed + Equal + Owned, V: Owned> {
 } where size <= capacity
   // A handle that has expired is never revived.
   claim every pub method except [get, at, follow] { @slots.keeps_expired(old @slots) }
+  claim every pub method except [get, at, follow] {
+    if (old self).is_valid() { @is_valid() }
+  }
 
 // Why a new key wasn't stored. `full` means that the table is at its capacity. `crowded` means that
 // it isn't, but that every slot which this key may use is taken.
@@ -53,6 +56,9 @@ NoRoom is Shown {
 // knows the seed can choose keys that crowd others out, so pass `Random.bytes(8).load_le64(0)`
 // unless you need the same slots on every run.
 pub fn Table.new(capacity: Size, seed: u64, packing: Packing = :turnover) -> Table<K, V> {
+  claim result.is_valid() and result.size == 0 and result.capacity == capacity
+  claim every key: K { result.get(key) is none }
+
   buckets = Layout(capacity, packing)
 
   Table {
@@ -71,6 +77,16 @@ pub fn Table.new(capacity: Size, seed: u64, packing: Packing = :turnover) -> Tab
 pub fn Table.put(edit self, take key: K, take value: V) -> ignorable Handle<V> fails NoRoom {
   claim every handle: Handle<V> { @keeps_in_place(handle, old self) }
   claim if fails { identical(self, old self) }
+  claim if succeeds {
+    identical(@at(result), some(old value)) and @key_at(result) == old key
+  }
+
+  claim every other: K { other == old key or @keeps_key(other, old self) }
+
+  // A new key only goes past its front bucket if that's full.
+  claim if succeeds and (old self).is_valid() and (old self).at(result) is none {
+    @level_at(result) == :front or (old self).front_is_full(old key)
+  }
 
   hash = hashing.hash_of(key, @seed)
   if @search(key, hash) is some(slot) {
@@ -102,6 +118,10 @@ pub fn Table.remove(edit self, key: K) -> ignorable V? {
       @keeps_in_place(handle, old self)
     }
   }
+
+  claim identical(result, (old self).get(key))
+  claim if (old self).is_valid() { not @has(key) }
+  claim every other: K { other == key or @keeps_key(other, old self) }
 
   @vacate(try @slot_of(key)).value
 }
@@ -140,6 +160,9 @@ pub fn Table.remove_at(edit self, handle: Handle<V>) -> ignorable Entry<K, V>? {
 }
 
 pub fn Table.tiny_ref_of(self, key: K) -> TinyRef? {
+  claim (result is not none) == @has(key)
+  claim if result is some(tiny_ref) { identical(@follow(key, tiny_ref), @get(key)) }
+
   hash = hashing.hash_of(key, @seed)
   tiny_refs.encode(@layout.route(hash), try @search(key, hash))
 }
@@ -164,6 +187,7 @@ pub fn Table.retain(edit self, keep: fn(K, V) -> Bool) {
   claim every handle: Handle<V> { @keeps_in_place(handle, old self) or @has_expired(handle) }
 
   for slot in 0..@slots.count() {
+    invariant if (old self).is_valid() { @is_valid() }
     invariant @slots.keeps_expired(old @slots)
     invariant every handle: Handle<V> { @keeps_in_place(handle, old self) or @has_expired(handle) }
 
@@ -175,10 +199,19 @@ pub fn Table.retain(edit self, keep: fn(K, V) -> Bool) {
 inline fn Table.slot_of(self, key: K) -> Int? { @search(key, hashing.hash_of(key, @seed)) }
 
 inline fn Table.search(self, key: K, hash: u64) -> Int? {
+  claim if result is some(slot) { @slots.holds(slot, key) }
+  claim if @is_valid() and hash == hashing.hash_of(key, @seed) {
+    every slot in 0..@slots.count() {
+      if @slots.holds(slot, key) { result == slot }
+    }
+  }
+
   tags.search(@tags, @layout.route(hash), tags.tag_of(hash), slot => @slots.holds(slot, key))
 }
 
 fn Table.vacate(edit self, slot: Int) -> Entry<K, V> {
+  claim if (old self).is_valid() { @is_valid() }
+
   entry = @slots.vacate(slot)
   edit figures = @occupancy.of(@layout.level_of(slot))
   figures.used -= 1
@@ -202,4 +235,34 @@ pub spec fn Table.has_expired(self, handle: Handle<V>) -> Bool { @slots.has_expi
 pub spec fn Table.keeps_in_place(self, handle: Handle<V>, before: Table<K, V>) -> Bool {
   slot = before.slots.locate(handle) else return true
   @slots.locate(handle) == slot and @key_at(handle) == before.key_at(handle)
+}
+
+// The key has the route that it had before, and the same entry in the same slot, or still has none.
+pub spec fn Table.keeps_key(self, key: K, before: Table<K, V>) -> Bool {
+  @seed == before.seed and @layout == before.layout and @slots.keeps_key(key, before.slots)
+}
+
+// Each slot's tag is right, each entry is on its key's route, and no key is in two slots.
+pub spec fn Table.is_valid(self) -> Bool {
+  @tags.size == @layout.slot_count()
+    and @slots.count() == @tags.size
+    and (every slot in 0..@tags.size { @is_valid_slot(slot) })
+    and @slots.has_distinct_keys()
+}
+
+spec fn Table.is_valid_slot(self, slot: Int) -> Bool {
+  if @slots.is_worn_out(slot) {
+    return @tags[slot] == tags.retired and @slots.entry(slot) is none
+  }
+
+  entry = @slots.entry(slot) else return @tags[slot] == tags.vacant
+  hash = hashing.hash_of(entry.key, @seed)
+  @tags[slot] == tags.tag_of(hash) and @layout.route(hash).has(slot)
+}
+
+spec fn Table.front_is_full(self, key: K) -> Bool {
+  start = @layout.route(hashing.hash_of(key, @seed)).front
+  every slot in start..start + layout.front_size {
+    @slots.entry(slot) is not none or @slots.is_worn_out(slot)
+  }
 }

@@ -1,5 +1,5 @@
 // Laws about a series of calls. This file is only here for its proofs.
-import ./iceberg { Handle, Table }
+import ./iceberg { Handle, Table, TinyRef }
 
 pub type Change = put(Int, Int) | remove(Int) | remove_at(Handle<Int>) | keep_above(Int)
 
@@ -21,4 +21,32 @@ pub fn remove_and_carry_on(edit map: Table<Int, Int>, key: Int, changes: [Change
       :keep_above(limit) => map.retain((_, value) => value > limit)
     }
   }
+}
+
+// Whatever byte it's given, `follow` never finds another key's value.
+pub fn reference_and_key_agree(map: Table<Int, Int>, key: Int, tiny_ref: TinyRef) -> Bool {
+  claim if map.is_valid() { result }
+
+  value = map.follow(key, tiny_ref) else return true
+  map.get(key) == value
+}
+
+// A key finds what was put under it, and the handle that `put` returned.
+pub fn put_is_found(edit map: Table<Int, Int>, key: Int, value: Int) -> Bool {
+  claim if succeeds and (old map).is_valid() { result }
+
+  handle = map.put(key, value)
+  map.handle_of(key) == handle and map.get(key) == value
+}
+
+// What `keeps_key` means to a caller. `put` and `remove` claim it for every key but their own.
+pub fn reads_the_same(
+  before: Table<Int, Int>,
+  after: Table<Int, Int>,
+  key: Int,
+  tiny_ref: TinyRef,
+) -> Bool {
+  claim if before.is_valid() and after.is_valid() and after.keeps_key(key, before) { result }
+
+  after.get(key) == before.get(key) and after.follow(key, tiny_ref) == before.follow(key, tiny_ref)
 }

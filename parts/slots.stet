@@ -90,3 +90,19 @@ pub spec fn Slots.keeps_expired(self, before: Slots<K, V>) -> Bool {
     if before.has_expired(handle) { @has_expired(handle) }
   }
 }
+
+pub spec fn Slots.has_distinct_keys<K: Owned + Equal, V>(self) -> Bool {
+  every i in 0..@entries.size {
+    every j in 0..@entries.size {
+      if @entries[i] is some(a) and @entries[j] is some(b) and a.key == b.key { i == j }
+    }
+  }
+}
+
+pub spec fn Slots.keeps_key<K: Owned + Equal, V>(self, key: K, before: Slots<K, V>) -> Bool {
+  @count() == before.count() and every slot in 0..@count() {
+    if @holds(slot, key) or before.holds(slot, key) {
+      identical(@entries[slot], before.entries[slot])
+    }
+  }
+}
