@@ -83,9 +83,16 @@ pub fn Table.put(edit self, take key: K, take value: V) -> ignorable Handle<V> f
 
   claim every other: K { other == old key or @keeps_key(other, old self) }
 
-  // A new key only goes past its front bucket if that's full.
+  claim if fails :full { @size == @capacity }
+  claim if fails and @is_valid() { not @has(old key) }
+  claim if fails :crowded and @is_valid() {
+    every level: Level { @is_full_for(old key, level) }
+  }
+
+  // A new key only goes past a level if its buckets there are full.
   claim if succeeds and (old self).is_valid() and (old self).at(result) is none {
-    @level_at(result) == :front or (old self).front_is_full(old key)
+    (@level_at(result) == :front or (old self).is_full_for(old key, :front))
+      and (@level_at(result) != :overflow or (old self).is_full_for(old key, :back))
   }
 
   hash = hashing.hash_of(key, @seed)
@@ -155,6 +162,9 @@ pub fn Table.remove_at(edit self, handle: Handle<V>) -> ignorable Entry<K, V>? {
   claim (result is none) == ((old self).at(handle) is none)
   claim if result is not none { @has_expired(handle) }
   claim every other: Handle<V> { other == handle or @keeps_in_place(other, old self) }
+  claim every other: K {
+    (old self).key_at(handle) == other or @keeps_key(other, old self)
+  }
 
   @vacate(try @slots.locate(handle))
 }
@@ -260,9 +270,12 @@ spec fn Table.is_valid_slot(self, slot: Int) -> Bool {
   @tags[slot] == tags.tag_of(hash) and @layout.route(hash).has(slot)
 }
 
-spec fn Table.front_is_full(self, key: K) -> Bool {
-  start = @layout.route(hashing.hash_of(key, @seed)).front
-  every slot in start..start + layout.front_size {
-    @slots.entry(slot) is not none or @slots.is_worn_out(slot)
+// No slot that the key may use on this level could take another entry.
+spec fn Table.is_full_for(self, key: K, level: Level) -> Bool {
+  route = @layout.route(hashing.hash_of(key, @seed))
+  every slot in 0..@slots.count() {
+    if route.has(slot) and @layout.level_of(slot) == level {
+      @slots.entry(slot) is not none or @slots.is_worn_out(slot)
+    }
   }
 }

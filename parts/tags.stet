@@ -48,6 +48,16 @@ pub inline fn vacancy(tags: [Tag], route: Route) -> Int? {
       and (route.has_in_first_back(slot) or route.has_in_second_back(slot) or back_is_full)
   }
 
+  spec first_room = room_in(tags, route.first_back)
+  spec second_room = room_in(tags, route.second_back)
+  claim if result is some(slot) and front_is_full and not back_is_full {
+    if second_room > first_room {
+      route.has_in_second_back(slot)
+    } else {
+      route.has_in_first_back(slot)
+    }
+  }
+
   front = large_mask(tags, route.front, vacant)
   if front != 0 { return route.front + masks.first_set_bit(front) }
 
@@ -99,6 +109,7 @@ inline fn large_mask(tags: [Tag], start: Int, tag: Tag) -> u64 {
 // The same for a back bucket.
 inline fn small_mask(tags: [Tag], start: Int, tag: Tag) -> u64 {
   claim result < 1 << 16
+  claim result.count_ones() == tags[start..start + 16].count(each => each == tag)
   claim every slot in start..start + 16 { has_bit(result, slot - start) == (tags[slot] == tag) }
 
   bucket = tags[start..start + back_size]
@@ -109,4 +120,9 @@ spec fn is_full(tags: [Tag], start: Int, size: Int) -> Bool {
   start >= 0
     and start + size <= tags.size
     and every slot in start..start + size { tags[slot] != vacant }
+}
+
+spec fn room_in(tags: [Tag], back_start: Int) -> Int {
+  bucket = tags.slice(back_start, back_start + back_size) else return 0
+  bucket.count(tag => tag == vacant)
 }
