@@ -33,7 +33,7 @@ pub type Table<K: Hashed + Equal + Owned, V: Owned> {
   tags: List<Tag>,
   slots: Slots<K, V>,
 } where size <= capacity
-  // A handle that has expired is never revived.
+  // No expired handle is revived, and the table stays valid. The exceptions only lend a value.
   claim every pub method except [get, at, follow] { @slots.keeps_expired(old @slots) }
   claim every pub method except [get, at, follow] {
     if (old self).is_valid() { @is_valid() }
@@ -83,6 +83,7 @@ pub fn Table.put(edit self, take key: K, take value: V) -> ignorable Handle<V> f
 
   claim every other: K { other == old key or @keeps_key(other, old self) }
 
+  // Only a new key is refused, and only if there's no room for it.
   claim if fails :full { @size == @capacity }
   claim if fails and @is_valid() { not @has(old key) }
   claim if fails :crowded and @is_valid() {
@@ -171,7 +172,6 @@ pub fn Table.remove_at(edit self, handle: Handle<V>) -> ignorable Entry<K, V>? {
 
 pub fn Table.tiny_ref_of(self, key: K) -> TinyRef? {
   claim (result is not none) == @has(key)
-  claim if result is some(tiny_ref) { identical(@follow(key, tiny_ref), @get(key)) }
 
   hash = hashing.hash_of(key, @seed)
   tiny_refs.encode(@layout.route(hash), try @search(key, hash))

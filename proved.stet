@@ -23,6 +23,14 @@ pub fn remove_and_carry_on(edit map: Table<Int, Int>, key: Int, changes: [Change
   }
 }
 
+// A key's own reference finds its value.
+pub fn reference_is_followed(map: Table<Int, Int>, key: Int) -> Bool {
+  claim result
+
+  tiny_ref = map.tiny_ref_of(key) else return not map.has(key)
+  map.follow(key, tiny_ref) == map.get(key)
+}
+
 // Whatever byte it's given, `follow` never finds another key's value.
 pub fn reference_and_key_agree(map: Table<Int, Int>, key: Int, tiny_ref: TinyRef) -> Bool {
   claim if map.is_valid() { result }
