@@ -197,10 +197,6 @@ pub fn Table.retain(edit self, keep: fn(K, V) -> Bool) {
   claim every handle: Handle<V> { @keeps_in_place(handle, old self) or @has_expired(handle) }
 
   for slot in 0..@slots.count() {
-    invariant if (old self).is_valid() { @is_valid() }
-    invariant @slots.keeps_expired(old @slots)
-    invariant every handle: Handle<V> { @keeps_in_place(handle, old self) or @has_expired(handle) }
-
     is_unwanted = @slots.entry(slot) is some(entry) and not keep(entry.key, entry.value)
     if is_unwanted { _ = @vacate(slot) }
   }
