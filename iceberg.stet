@@ -56,8 +56,8 @@ NoRoom is Shown {
 // knows the seed can choose keys that crowd others out, so pass `Random.bytes(8).load_le64(0)`
 // unless you need the same slots on every run.
 pub fn Table.new(capacity: Size, seed: u64, packing: Packing = :turnover) -> Table<K, V> {
-  claim result.is_valid() and result.size == 0 and result.capacity == capacity
-  claim every key: K { result.get(key) is none }
+  tested claim result.is_valid() and result.size == 0 and result.capacity == capacity
+  tested claim every key: K { result.get(key) is none }
 
   buckets = Layout(capacity, packing)
 
@@ -75,23 +75,23 @@ pub fn Table.new(capacity: Size, seed: u64, packing: Packing = :turnover) -> Tab
 // Stores a value under a key, and returns the entry's handle. If the key is there already, only its
 // value is replaced, so it keeps its handle. A failure changes nothing.
 pub fn Table.put(edit self, take key: K, take value: V) -> ignorable Handle<V> fails NoRoom {
-  claim every handle: Handle<V> { @keeps_in_place(handle, old self) }
-  claim if fails { identical(self, old self) }
-  claim if succeeds {
+  tested claim every handle: Handle<V> { @keeps_in_place(handle, old self) }
+  tested claim if fails { identical(self, old self) }
+  tested claim if succeeds {
     identical(@at(result), some(old value)) and @key_at(result) == old key
   }
 
-  claim every other: K { other == old key or @keeps_key(other, old self) }
+  tested claim every other: K { other == old key or @keeps_key(other, old self) }
 
   // Only a new key is refused, and only if there's no room for it.
-  claim if fails :full { @size == @capacity }
-  claim if fails and @is_valid() { not @has(old key) }
-  claim if fails :crowded and @is_valid() {
+  tested claim if fails :full { @size == @capacity }
+  tested claim if fails and @is_valid() { not @has(old key) }
+  tested claim if fails :crowded and @is_valid() {
     every level: Level { @is_full_for(old key, level) }
   }
 
   // A new key only goes past a level if its buckets there are full.
-  claim if succeeds and (old self).is_valid() and (old self).at(result) is none {
+  tested claim if succeeds and (old self).is_valid() and (old self).at(result) is none {
     (@level_at(result) == :front or (old self).is_full_for(old key, :front))
       and (@level_at(result) != :overflow or (old self).is_full_for(old key, :back))
   }
@@ -119,7 +119,7 @@ pub fn Table.has(self, key: K) -> Bool { @slot_of(key) is not none }
 
 // Removes a key and returns its value. Every handle to the entry is rejected from then on.
 pub fn Table.remove(edit self, key: K) -> ignorable V? {
-  claim every handle: Handle<V> {
+  tested claim every handle: Handle<V> {
     if (old self).handle_of(key) == handle {
       @has_expired(handle)
     } else {
@@ -127,9 +127,9 @@ pub fn Table.remove(edit self, key: K) -> ignorable V? {
     }
   }
 
-  claim identical(result, (old self).get(key))
-  claim if (old self).is_valid() { not @has(key) }
-  claim every other: K { other == key or @keeps_key(other, old self) }
+  tested claim identical(result, (old self).get(key))
+  tested claim if (old self).is_valid() { not @has(key) }
+  tested claim every other: K { other == key or @keeps_key(other, old self) }
 
   @vacate(try @slot_of(key)).value
 }
@@ -160,10 +160,10 @@ pub fn Table.level_at(self, handle: Handle<V>) -> Level? {
 
 // Removes a handle's entry and returns it, or returns none if it had been removed already.
 pub fn Table.remove_at(edit self, handle: Handle<V>) -> ignorable Entry<K, V>? {
-  claim (result is none) == ((old self).at(handle) is none)
-  claim if result is not none { @has_expired(handle) }
-  claim every other: Handle<V> { other == handle or @keeps_in_place(other, old self) }
-  claim every other: K {
+  tested claim (result is none) == ((old self).at(handle) is none)
+  tested claim if result is not none { @has_expired(handle) }
+  tested claim every other: Handle<V> { other == handle or @keeps_in_place(other, old self) }
+  tested claim every other: K {
     (old self).key_at(handle) == other or @keeps_key(other, old self)
   }
 
@@ -171,7 +171,7 @@ pub fn Table.remove_at(edit self, handle: Handle<V>) -> ignorable Entry<K, V>? {
 }
 
 pub fn Table.tiny_ref_of(self, key: K) -> TinyRef? {
-  claim (result is not none) == @has(key)
+  tested claim (result is not none) == @has(key)
 
   hash = hashing.hash_of(key, @seed)
   tiny_refs.encode(@layout.route(hash), try @search(key, hash))
@@ -194,7 +194,7 @@ pub fn Table.each<K, V, E>(self, visit: fn(Handle<V>, K, V) fails E) fails E {
 
 // Removes the entries for which `keep` returns false. The others stay where they are.
 pub fn Table.retain(edit self, keep: fn(K, V) -> Bool) {
-  claim every handle: Handle<V> { @keeps_in_place(handle, old self) or @has_expired(handle) }
+  tested claim every handle: Handle<V> { @keeps_in_place(handle, old self) or @has_expired(handle) }
 
   for slot in 0..@slots.count() {
     is_unwanted = @slots.entry(slot) is some(entry) and not keep(entry.key, entry.value)
@@ -205,8 +205,8 @@ pub fn Table.retain(edit self, keep: fn(K, V) -> Bool) {
 inline fn Table.slot_of(self, key: K) -> Int? { @search(key, hashing.hash_of(key, @seed)) }
 
 inline fn Table.search(self, key: K, hash: u64) -> Int? {
-  claim if result is some(slot) { @slots.holds(slot, key) }
-  claim if @is_valid() and hash == hashing.hash_of(key, @seed) {
+  tested claim if result is some(slot) { @slots.holds(slot, key) }
+  tested claim if @is_valid() and hash == hashing.hash_of(key, @seed) {
     every slot in 0..@slots.count() {
       if @slots.holds(slot, key) { result == slot }
     }
@@ -216,7 +216,7 @@ inline fn Table.search(self, key: K, hash: u64) -> Int? {
 }
 
 fn Table.vacate(edit self, slot: Int) -> Entry<K, V> {
-  claim if (old self).is_valid() { @is_valid() }
+  tested claim if (old self).is_valid() { @is_valid() }
 
   entry = @slots.vacate(slot)
   edit figures = @occupancy.of(@layout.level_of(slot))

@@ -73,18 +73,18 @@ pub fn Layout.level_of(self, slot: Int) -> Level {
 }
 
 pub inline fn Layout.route(self, hash: u64) -> Route {
-  claim every slot: Int {
+  tested claim every slot: Int {
     if result.has_in_front(slot) { @level_of(slot) == :front }
   }
 
-  claim every slot: Int {
+  tested claim every slot: Int {
     if result.has_in_first_back(slot) or result.has_in_second_back(slot) {
       @level_of(slot) == :back
     }
   }
 
-  claim @level_of(result.overflow) == :overflow and result.overflow + overflow_size == @slot_count()
-  claim result.first_back + back_size <= result.second_back
+  tested claim @level_of(result.overflow) == :overflow and result.overflow + overflow_size == @slot_count()
+  tested claim result.first_back + back_size <= result.second_back
 
   // The hash is mixed again so that the keys of one front bucket spill all over the back.
   back_hash = splitmix.mix(hash)

@@ -18,12 +18,12 @@ pub type Slots<K: Owned, V: Owned> {
   stamps: List<u64>,
   number_mask: u64,
 } where stamps.size == entries.size
-  claim (@number_mask & (@number_mask +% 1)) == 0 and @number_mask < 1 << 57
-  claim every slot, stamp in @stamps { (stamp & @number_mask) == slot }
+  tested claim (@number_mask & (@number_mask +% 1)) == 0 and @number_mask < 1 << 57
+  tested claim every slot, stamp in @stamps { (stamp & @number_mask) == slot }
 
 pub fn Slots.new(count: Size) -> Slots<K, V> {
-  claim result.count() == count
-  claim every slot in 0..count { result.entry(slot) is none and not result.is_worn_out(slot) }
+  tested claim result.count() == count
+  tested claim every slot in 0..count { result.entry(slot) is none and not result.is_worn_out(slot) }
 
   Slots {
     entries: List.filled_by(count, _ => none),
@@ -46,8 +46,8 @@ pub fn Slots.handle(self, slot: Int) -> Handle<V> { Handle { stamp: @stamps[slot
 
 // Returns the slot of a handle's entry, or none if the entry has been removed.
 pub inline fn Slots.locate(self, handle: Handle<V>) -> Int? {
-  claim if @has_expired(handle) { result is none }
-  claim every slot in 0..@count() {
+  tested claim if @has_expired(handle) { result is none }
+  tested claim every slot in 0..@count() {
     (result == slot) == (@handle(slot) == handle and @entry(slot) is not none)
   }
 
@@ -67,8 +67,8 @@ pub fn Slots.set_value(edit self, slot: Int, take value: V) {
 }
 
 pub fn Slots.vacate(edit self, slot: Int) -> Entry<K, V> {
-  claim @has_expired((old self).handle(slot))
-  claim @keeps_expired(old self)
+  tested claim @has_expired((old self).handle(slot))
+  tested claim @keeps_expired(old self)
 
   entry = @entries[slot].take() else panic("only a slot with an entry is vacated")
   @stamps[slot] += @number_mask + 1

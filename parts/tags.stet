@@ -17,8 +17,8 @@ pub fn tag_of(hash: u64) -> Tag { max(u16.wrap(hash), retired + 1) }
 
 // Returns a slot on the route that has this tag, and that `is_match` accepts.
 pub inline fn search(tags: [Tag], route: Route, tag: Tag, is_match: fn(Int) -> Bool) -> Int? {
-  claim if result is some(slot) { route.has(slot) and tags[slot] == tag and is_match(slot) }
-  claim if result is none {
+  tested claim if result is some(slot) { route.has(slot) and tags[slot] == tag and is_match(slot) }
+  tested claim if result is none {
     every slot in 0..tags.size {
       if route.has(slot) and tags[slot] == tag { not is_match(slot) }
     }
@@ -37,20 +37,20 @@ pub inline fn vacancy(tags: [Tag], route: Route) -> Int? {
   spec back_is_full =
     is_full(tags, route.first_back, back_size) and is_full(tags, route.second_back, back_size)
 
-  claim if result is some(slot) {
+  tested claim if result is some(slot) {
     route.has(slot) and tags[slot] == vacant
   } else {
     front_is_full and back_is_full and is_full(tags, route.overflow, overflow_size)
   }
 
-  claim if result is some(slot) and not route.has_in_front(slot) {
+  tested claim if result is some(slot) and not route.has_in_front(slot) {
     front_is_full
       and (route.has_in_first_back(slot) or route.has_in_second_back(slot) or back_is_full)
   }
 
   spec first_room = room_in(tags, route.first_back)
   spec second_room = room_in(tags, route.second_back)
-  claim if result is some(slot) and front_is_full and not back_is_full {
+  tested claim if result is some(slot) and front_is_full and not back_is_full {
     if second_room > first_room {
       route.has_in_second_back(slot)
     } else {
@@ -74,8 +74,8 @@ pub inline fn vacancy(tags: [Tag], route: Route) -> Int? {
 }
 
 inline fn first_match(start: Int, candidates: u64, is_match: fn(Int) -> Bool) -> Int? {
-  claim if result is some(slot) { has_bit(candidates, slot - start) and is_match(slot) }
-  claim if result is none {
+  tested claim if result is some(slot) { has_bit(candidates, slot - start) and is_match(slot) }
+  tested claim if result is none {
     every slot in start..start + 64 {
       if has_bit(candidates, slot - start) { not is_match(slot) }
     }
@@ -100,7 +100,7 @@ inline fn first_match(start: Int, candidates: u64, is_match: fn(Int) -> Bool) ->
 
 // Returns a bit for each slot of a front bucket or of the overflow area, set if it has this tag.
 inline fn large_mask(tags: [Tag], start: Int, tag: Tag) -> u64 {
-  claim every slot in start..start + 64 { has_bit(result, slot - start) == (tags[slot] == tag) }
+  tested claim every slot in start..start + 64 { has_bit(result, slot - start) == (tags[slot] == tag) }
 
   bucket = tags[start..start + front_size]
   masks.bitmask_x64(lane => bucket[lane] == tag)
@@ -108,9 +108,9 @@ inline fn large_mask(tags: [Tag], start: Int, tag: Tag) -> u64 {
 
 // The same for a back bucket.
 inline fn small_mask(tags: [Tag], start: Int, tag: Tag) -> u64 {
-  claim result < 1 << 16
-  claim result.count_ones() == tags[start..start + 16].count(each => each == tag)
-  claim every slot in start..start + 16 { has_bit(result, slot - start) == (tags[slot] == tag) }
+  tested claim result < 1 << 16
+  tested claim result.count_ones() == tags[start..start + 16].count(each => each == tag)
+  tested claim every slot in start..start + 16 { has_bit(result, slot - start) == (tags[slot] == tag) }
 
   bucket = tags[start..start + back_size]
   masks.bitmask_x16(lane => bucket[lane] == tag)

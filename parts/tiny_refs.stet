@@ -13,7 +13,7 @@ const unused_byte = overflow_byte + overflow_size
 
 pub inline fn encode(route: Route, slot: Int) -> TinyRef {
   require route.has(slot)
-  claim decode(route, result) == slot
+  tested claim decode(route, result) == slot
 
   byte = if route.has_in_front(slot) {
     slot - route.front
