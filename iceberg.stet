@@ -32,7 +32,7 @@ pub type Table<K: Hashed + Equal + Owned, V: Owned> {
   layout: Layout,
   tags: List<Tag>,
   slots: Slots<K, V>,
-} where size <= capacity
+} where size <= capacity, tags.size == layout.slot_count(), slots.count() == tags.size
   // No expired handle is revived, and the table stays valid. The exceptions only lend a value.
   claim every pub method except [get, at, follow] { @slots.keeps_expired(old @slots) }
   claim every pub method except [get, at, follow] {
@@ -74,7 +74,7 @@ pub fn Table.new(capacity: Size, seed: u64, packing: Packing = :turnover) -> Tab
 
 // Stores a value under a key, and returns the entry's handle. If the key is there already, only its
 // value is replaced, so it keeps its handle. A failure changes nothing.
-pub fn Table.put(edit self, take key: K, take value: V) -> ignorable Handle<V> fails NoRoom {
+pub inline fn Table.put(edit self, take key: K, take value: V) -> ignorable Handle<V> fails NoRoom {
   tested claim every handle: Handle<V> { @keeps_in_place(handle, old self) }
   tested claim if fails { identical(self, old self) }
   tested claim if succeeds {
@@ -115,10 +115,10 @@ pub fn Table.put(edit self, take key: K, take value: V) -> ignorable Handle<V> f
 // place.
 pub fn Table.get(self, key: K) -> edit V? { @slots.value(try @slot_of(key)) }
 
-pub fn Table.has(self, key: K) -> Bool { @slot_of(key) is not none }
+pub inline fn Table.has(self, key: K) -> Bool { @slot_of(key) is not none }
 
 // Removes a key and returns its value. Every handle to the entry is rejected from then on.
-pub fn Table.remove(edit self, key: K) -> ignorable V? {
+pub inline fn Table.remove(edit self, key: K) -> ignorable V? {
   tested claim every handle: Handle<V> {
     if (old self).handle_of(key) == handle {
       @has_expired(handle)
@@ -134,13 +134,13 @@ pub fn Table.remove(edit self, key: K) -> ignorable V? {
   @vacate(try @slot_of(key)).value
 }
 
-pub fn Table.handle_of(self, key: K) -> Handle<V>? { @slots.handle(try @slot_of(key)) }
+pub inline fn Table.handle_of(self, key: K) -> Handle<V>? { @slots.handle(try @slot_of(key)) }
 
 // Looks a key up by a stand-in that adds the same parts to a Hasher, which saves building the key.
 // `get` copies a Str into a Text, and `handle_by(word, key => key == word)` doesn't.
 pub fn Table.handle_by(self, stand_in: any Hashed, is_key: pure fn(K) -> Bool) -> Handle<V>? {
   hash = hashing.hash_of(stand_in, @seed)
-  found = tags.search(@tags, @layout.route(hash), tags.tag_of(hash), slot => {
+  found = tags.search(@tags, @layout, hash, @uses_overflow(), slot => {
     @slots.entry(slot) is some(entry) and is_key(entry.key)
   })
 
@@ -159,7 +159,7 @@ pub fn Table.level_at(self, handle: Handle<V>) -> Level? {
 }
 
 // Removes a handle's entry and returns it, or returns none if it had been removed already.
-pub fn Table.remove_at(edit self, handle: Handle<V>) -> ignorable Entry<K, V>? {
+pub inline fn Table.remove_at(edit self, handle: Handle<V>) -> ignorable Entry<K, V>? {
   tested claim (result is none) == ((old self).at(handle) is none)
   tested claim if result is not none { @has_expired(handle) }
   tested claim every other: Handle<V> { other == handle or @keeps_in_place(other, old self) }
@@ -170,7 +170,7 @@ pub fn Table.remove_at(edit self, handle: Handle<V>) -> ignorable Entry<K, V>? {
   @vacate(try @slots.locate(handle))
 }
 
-pub fn Table.tiny_ref_of(self, key: K) -> TinyRef? {
+pub inline fn Table.tiny_ref_of(self, key: K) -> TinyRef? {
   tested claim (result is not none) == @has(key)
 
   hash = hashing.hash_of(key, @seed)
@@ -212,10 +212,12 @@ inline fn Table.search(self, key: K, hash: u64) -> Int? {
     }
   }
 
-  tags.search(@tags, @layout.route(hash), tags.tag_of(hash), slot => @slots.holds(slot, key))
+  tags.search(@tags, @layout, hash, @uses_overflow(), slot => @slots.holds(slot, key))
 }
 
-fn Table.vacate(edit self, slot: Int) -> Entry<K, V> {
+inline fn Table.uses_overflow(self) -> Bool { @occupancy.overflow.used != 0 }
+
+inline fn Table.vacate(edit self, slot: Int) -> Entry<K, V> {
   tested claim if (old self).is_valid() { @is_valid() }
 
   entry = @slots.vacate(slot)
@@ -250,10 +252,7 @@ pub spec fn Table.keeps_key(self, key: K, before: Table<K, V>) -> Bool {
 
 // Each slot's tag is right, each entry is on its key's route, and no key is in two slots.
 pub spec fn Table.is_valid(self) -> Bool {
-  @tags.size == @layout.slot_count()
-    and @slots.count() == @tags.size
-    and (every slot in 0..@tags.size { @is_valid_slot(slot) })
-    and @slots.has_distinct_keys()
+  (every slot in 0..@tags.size { @is_valid_slot(slot) }) and @slots.has_distinct_keys()
 }
 
 spec fn Table.is_valid_slot(self, slot: Int) -> Bool {

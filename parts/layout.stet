@@ -83,7 +83,8 @@ pub inline fn Layout.route(self, hash: u64) -> Route {
     }
   }
 
-  tested claim @level_of(result.overflow) == :overflow and result.overflow + overflow_size == @slot_count()
+  tested claim @level_of(result.overflow) == :overflow
+    and result.overflow + overflow_size == @slot_count()
   tested claim result.first_back + back_size <= result.second_back
 
   // The hash is mixed again so that the keys of one front bucket spill all over the back.
@@ -92,12 +93,15 @@ pub inline fn Layout.route(self, hash: u64) -> Route {
   second = @back_pairs + pick(back_hash.rotate_left(32), @back_pairs)
 
   Route {
-    front: pick(hash, @front_buckets) * front_size,
+    front: @front_of(hash),
     first_back: @back_start() + first * back_size,
     second_back: @back_start() + second * back_size,
     overflow: @overflow_start(),
   }
 }
+
+// The start of a route, for a search that may not need the rest.
+pub inline fn Layout.front_of(self, hash: u64) -> Slot { pick(hash, @front_buckets) * front_size }
 
 fn Layout.back_start(self) -> Int { @slots_in(:front) }
 fn Layout.overflow_start(self) -> Int { @back_start() + @slots_in(:back) }

@@ -23,7 +23,9 @@ pub type Slots<K: Owned, V: Owned> {
 
 pub fn Slots.new(count: Size) -> Slots<K, V> {
   tested claim result.count() == count
-  tested claim every slot in 0..count { result.entry(slot) is none and not result.is_worn_out(slot) }
+  tested claim every slot in 0..count {
+    result.entry(slot) is none and not result.is_worn_out(slot)
+  }
 
   Slots {
     entries: List.filled_by(count, _ => none),
@@ -38,7 +40,7 @@ pub fn Slots.entry(self, slot: Int) -> read Entry<K, V>? { try @entries[slot] }
 
 pub fn Slots.value(self, slot: Int) -> edit V? { (try @entries[slot]).value }
 
-pub fn Slots.holds<K: Owned + Equal, V>(self, slot: Int, key: K) -> Bool {
+pub inline fn Slots.holds<K: Owned + Equal, V>(self, slot: Int, key: K) -> Bool {
   @entries[slot] is some(entry) and entry.key == key
 }
 

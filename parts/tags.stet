@@ -4,8 +4,10 @@
 //
 // With 8 bits, one search in four would read a wrong entry from a full front bucket, and each such
 // read is a cache miss.
+import hint
 import masks
-import ./layout { Route, back_size, front_size, overflow_size }
+import cpu/simd512
+import ./layout { Layout, Route, back_size, front_size, overflow_size }
 
 pub type Tag = u16
 
@@ -15,8 +17,52 @@ pub const retired: Tag = 1
 // A tag takes the hash's low bits, since the high ones choose the front bucket.
 pub fn tag_of(hash: u64) -> Tag { max(u16.wrap(hash), retired + 1) }
 
-// Returns a slot on the route that has this tag, and that `is_match` accepts.
-pub inline fn search(tags: [Tag], route: Route, tag: Tag, is_match: fn(Int) -> Bool) -> Int? {
+// Returns a slot on the hash's route that has its tag, and that `is_match` accepts. It may leave
+// out the overflow area unless `uses_overflow` is true.
+//
+// Nearly every search ends at the first such tag in the front bucket, or finds none at all. Only
+// those two cases are inlined. A large table's speed depends on how many searches the processor can
+// have waiting for memory at once, and so on how few instructions each one takes.
+pub inline fn search(
+  tags: [Tag],
+  layout: Layout,
+  hash: u64,
+  uses_overflow: Bool,
+  is_match: fn(Int) -> Bool,
+) -> Int? {
+  spec route = layout.route(hash)
+  tested claim if result is some(slot) {
+    route.has(slot) and tags[slot] == tag_of(hash) and is_match(slot)
+  }
+
+  tested claim if result is none {
+    every slot in 0..tags.size {
+      if route.has(slot) and tags[slot] == tag_of(hash) and is_match(slot) {
+        route.has_in_overflow(slot) and not uses_overflow
+      }
+    }
+  }
+
+  front = layout.front_of(hash)
+  candidates = large_mask(tags, front, tag_of(hash))
+  if candidates != 0 {
+    slot = front + masks.first_set_bit(candidates)
+    if is_match(slot) { return slot }
+  } else if not is_in_back(tags, layout.route(hash), tag_of(hash)) and not uses_overflow {
+    return none
+  }
+
+  hint.cold_path()
+  search_further(tags, layout, hash, is_match)
+}
+
+fn search_further(tags: [Tag], layout: Layout, hash: u64, is_match: fn(Int) -> Bool) -> Int? {
+  hint.no_inline()
+  search_route(tags, layout.route(hash), tag_of(hash), is_match)
+}
+
+// The plain search, which tries every slot on the route that has this tag.
+inline fn search_route(tags: [Tag], route: Route, tag: Tag, is_match: fn(Int) -> Bool) -> Int? {
   tested claim if result is some(slot) { route.has(slot) and tags[slot] == tag and is_match(slot) }
   tested claim if result is none {
     every slot in 0..tags.size {
@@ -100,8 +146,11 @@ inline fn first_match(start: Int, candidates: u64, is_match: fn(Int) -> Bool) ->
 
 // Returns a bit for each slot of a front bucket or of the overflow area, set if it has this tag.
 inline fn large_mask(tags: [Tag], start: Int, tag: Tag) -> u64 {
-  tested claim every slot in start..start + 64 { has_bit(result, slot - start) == (tags[slot] == tag) }
+  tested claim every slot in start..start + 64 {
+    has_bit(result, slot - start) == (tags[slot] == tag)
+  }
 
+  simd512.enable()
   bucket = tags[start..start + front_size]
   masks.bitmask_x64(lane => bucket[lane] == tag)
 }
@@ -110,10 +159,19 @@ inline fn large_mask(tags: [Tag], start: Int, tag: Tag) -> u64 {
 inline fn small_mask(tags: [Tag], start: Int, tag: Tag) -> u64 {
   tested claim result < 1 << 16
   tested claim result.count_ones() == tags[start..start + 16].count(each => each == tag)
-  tested claim every slot in start..start + 16 { has_bit(result, slot - start) == (tags[slot] == tag) }
+  tested claim every slot in start..start + 16 {
+    has_bit(result, slot - start) == (tags[slot] == tag)
+  }
 
   bucket = tags[start..start + back_size]
   masks.bitmask_x16(lane => bucket[lane] == tag)
+}
+
+// Whether either of the route's back buckets has this tag.
+inline fn is_in_back(tags: [Tag], route: Route, tag: Tag) -> Bool {
+  first = tags[route.first_back..route.first_back + back_size]
+  second = tags[route.second_back..route.second_back + back_size]
+  masks.bitmask_x16(lane => (first[lane] == tag) | (second[lane] == tag)) != 0
 }
 
 spec fn is_full(tags: [Tag], start: Int, size: Int) -> Bool {

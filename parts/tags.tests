@@ -25,14 +25,32 @@ test "a retired slot isn't vacant" {
 test "a search reaches just the slots on its route" {
   for slot in 0..256 {
     is_on_route = slot is 64..=127 | 144..=159 | 176..=255
-    found = search(tags_with(7, [slot], 9), route, 7, _ => true)
+    found = search_route(tags_with(7, [slot], 9), route, 7, _ => true)
     expect found == if is_on_route { some(slot) } else { none }
   }
 }
 
 test "a search goes on past other keys that have the same tag" {
   wanted = each(64, 127, 150, 191, 255)
-  expect search(List.filled(256, Tag(7)), route, 7, slot => slot == wanted) == wanted
+  expect search_route(List.filled(256, Tag(7)), route, 7, slot => slot == wanted) == wanted
+}
+
+// Three of the table's slots get the hash's tag, and the last of them may be the one that's wanted.
+test "the quick search agrees with the plain one" (hash: u64, picks: [u8; 3], is_there: Bool) {
+  buckets = Layout(480, :turnover)
+  own = buckets.route(hash)
+  on_route = List.filled_by(buckets.slot_count(), slot => slot).filter(slot => own.has(slot))
+  tagged = picks.map(pick => on_route.get(pick) else Int(pick))
+  tags = List.filled_by(buckets.slot_count(), slot => if tagged.has(slot) {
+    tag_of(hash)
+  } else {
+    vacant
+  })
+
+  uses_overflow = tagged.any(slot => own.has_in_overflow(slot))
+
+  expect search(tags, buckets, hash, uses_overflow, slot => is_there and slot == tagged[2])
+    == search_route(tags, own, tag_of(hash), slot => is_there and slot == tagged[2])
 }
 
 test "no key's tag means vacant or retired" {
