@@ -1,7 +1,6 @@
 // How keys are hashed. A key only lists its parts, and the Hasher does the mixing, so keys that
 // follow a pattern spread as well as random ones.
 import siphash
-import splitmix
 import type_parts { Array }
 
 // A hash of a table's seed and the parts of a key that have been added so far.
@@ -15,7 +14,7 @@ pub type Hasher { state: u64 }
 //     }
 pub trait Hashed { hash(self, hasher: Hasher) -> Hasher uses nothing }
 
-pub fn hash_of<K: Hashed>(key: K, seed: u64) -> u64 {
+pub inline fn hash_of<K: Hashed>(key: K, seed: u64) -> u64 {
   Hashed.hash(key, Hasher { state: seed }).state
 }
 
@@ -29,7 +28,13 @@ pub fn Hasher.add_bytes(self, bytes: [u8]) -> Hasher {
   Hasher { state: siphash.siphash13(secret, 0, bytes) }
 }
 
-fn Hasher.add_word(self, word: u64) -> Hasher { Hasher { state: splitmix.mix(@state ^ word) } }
+// It takes two rounds. After one, keys that are a fixed step apart can crowd into a few buckets.
+inline fn Hasher.add_word(self, word: u64) -> Hasher {
+  Hasher { state: fold(fold(@state ^ word, 0xbf58_476d_1ce4_e5b9), 0x94d0_49bb_1331_11eb) }
+}
+
+// Multiplies two words, and mixes the halves of their product.
+inline fn fold(a: u64, b: u64) -> u64 { a.mul_high(b) ^ (a *% b) }
 
 type Pair<A, B> = (A, B)
 

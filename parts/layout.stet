@@ -88,7 +88,7 @@ pub inline fn Layout.route(self, hash: u64) -> Route {
   tested claim result.first_back + back_size <= result.second_back
 
   // The hash is mixed again so that the keys of one front bucket spill all over the back.
-  back_hash = splitmix.mix(hash)
+  back_hash = hash *% splitmix.increment
   first = pick(back_hash, @back_pairs)
   second = @back_pairs + pick(back_hash.rotate_left(32), @back_pairs)
 

@@ -1,0 +1,21 @@
+// Keys that follow a pattern have to spread as well as random ones, or they'd be refused.
+import iceberg { Hashed, Table }
+
+// Fills the densest kind of table. Random keys put about 8% of its entries in the back, which has
+// room for 11.8%, and none in the overflow area.
+fn spreads_well<K: Hashed + Equal + Owned>(seed: u64, key_of: fn(Int) -> K) -> Bool {
+  var map = Table<K, ()>.new(4352, seed, :fill_once)
+  for id in 0..map.capacity { map.put(key_of(id), ()) }
+  map.size == 4352 and map.occupancy.back.used < 460 and map.occupancy.overflow.used == 0
+}
+
+test "numbers that are a fixed step apart spread well" {
+  step = each(1, -1, 3, 1000, 7919, 1 << 16, (1 << 32) - 1, 1 << 32, (1 << 32) + 1, 1 << 50)
+  expect spreads_well(each(0, 1), id => id * step)
+}
+
+test "the cells of a grid spread well" {
+  width = each(2, 64, 1000)
+  expect spreads_well(0, id => (id / width, id % width))
+  expect spreads_well(0, id => ((id / width) << 32) + id % width)
+}
