@@ -28,7 +28,7 @@ pub type Table<K: Hashed + Equal + Owned, V: Owned> {
   pub readonly capacity: Size,
   pub readonly size: Size,
   pub readonly occupancy: Occupancy,
-  seed: u64,
+  hasher: Hasher,
   layout: Layout,
   tags: List<Tag>,
   slots: Slots<K, V>,
@@ -65,7 +65,7 @@ pub fn Table.new(capacity: Size, seed: u64, packing: Packing = :turnover) -> Tab
     capacity,
     size: 0,
     occupancy: occupancy.empty(buckets),
-    seed,
+    hasher: hashing.seeded(seed),
     layout: buckets,
     tags: List.filled(buckets.slot_count(), tags.vacant),
     slots: Slots(buckets.slot_count()),
@@ -96,7 +96,7 @@ pub inline fn Table.put(edit self, take key: K, take value: V) -> ignorable Hand
       and (@level_at(result) != :overflow or (old self).is_full_for(old key, :back))
   }
 
-  hash = hashing.hash_of(key, @seed)
+  hash = hashing.hash_of(key, @hasher)
   if @search(key, hash) is some(slot) {
     @slots.set_value(slot, value)
     return @slots.handle(slot)
@@ -139,7 +139,7 @@ pub inline fn Table.handle_of(self, key: K) -> Handle<V>? { @slots.handle(try @s
 // Looks a key up by a stand-in that adds the same parts to a Hasher, which saves building the key.
 // `get` copies a Str into a Text, and `handle_by(word, key => key == word)` doesn't.
 pub fn Table.handle_by(self, stand_in: any Hashed, is_key: pure fn(K) -> Bool) -> Handle<V>? {
-  hash = hashing.hash_of(stand_in, @seed)
+  hash = hashing.hash_of(stand_in, @hasher)
   found = tags.search(@tags, @layout, hash, @uses_overflow(), slot => {
     @slots.entry(slot) is some(entry) and is_key(entry.key)
   })
@@ -173,7 +173,7 @@ pub inline fn Table.remove_at(edit self, handle: Handle<V>) -> ignorable Entry<K
 pub inline fn Table.tiny_ref_of(self, key: K) -> TinyRef? {
   tested claim (result is not none) == @has(key)
 
-  hash = hashing.hash_of(key, @seed)
+  hash = hashing.hash_of(key, @hasher)
   tiny_refs.encode(@layout.route(hash), try @search(key, hash))
 }
 
@@ -181,7 +181,7 @@ pub inline fn Table.tiny_ref_of(self, key: K) -> TinyRef? {
 // isn't in it. If a key is removed and put back, its old reference may or may not find the new
 // entry.
 pub fn Table.follow(self, key: K, tiny_ref: TinyRef) -> edit V? {
-  slot = try tiny_refs.decode(@layout.route(hashing.hash_of(key, @seed)), tiny_ref)
+  slot = try tiny_refs.decode(@layout.route(hashing.hash_of(key, @hasher)), tiny_ref)
   if @slots.holds(slot, key) { @slots.value(slot) } else { none }
 }
 
@@ -202,11 +202,11 @@ pub fn Table.retain(edit self, keep: fn(K, V) -> Bool) {
   }
 }
 
-inline fn Table.slot_of(self, key: K) -> Int? { @search(key, hashing.hash_of(key, @seed)) }
+inline fn Table.slot_of(self, key: K) -> Int? { @search(key, hashing.hash_of(key, @hasher)) }
 
 inline fn Table.search(self, key: K, hash: u64) -> Int? {
   tested claim if result is some(slot) { @slots.holds(slot, key) }
-  tested claim if @is_valid() and hash == hashing.hash_of(key, @seed) {
+  tested claim if @is_valid() and hash == hashing.hash_of(key, @hasher) {
     every slot in 0..@slots.count() {
       if @slots.holds(slot, key) { result == slot }
     }
@@ -247,7 +247,7 @@ pub spec fn Table.keeps_in_place(self, handle: Handle<V>, before: Table<K, V>) -
 
 // The key has the route that it had before, and the same entry in the same slot, or still has none.
 pub spec fn Table.keeps_key(self, key: K, before: Table<K, V>) -> Bool {
-  @seed == before.seed and @layout == before.layout and @slots.keeps_key(key, before.slots)
+  @hasher == before.hasher and @layout == before.layout and @slots.keeps_key(key, before.slots)
 }
 
 // Each slot's tag is right, each entry is on its key's route, and no key is in two slots.
@@ -261,13 +261,13 @@ spec fn Table.is_valid_slot(self, slot: Int) -> Bool {
   }
 
   entry = @slots.entry(slot) else return @tags[slot] == tags.vacant
-  hash = hashing.hash_of(entry.key, @seed)
+  hash = hashing.hash_of(entry.key, @hasher)
   @tags[slot] == tags.tag_of(hash) and @layout.route(hash).has(slot)
 }
 
 // No slot that the key may use on this level could take another entry.
 spec fn Table.is_full_for(self, key: K, level: Level) -> Bool {
-  route = @layout.route(hashing.hash_of(key, @seed))
+  route = @layout.route(hashing.hash_of(key, @hasher))
   every slot in 0..@slots.count() {
     if route.has(slot) and @layout.level_of(slot) == level {
       @slots.entry(slot) is not none or @slots.is_worn_out(slot)

@@ -53,7 +53,7 @@ fn Model.put(edit self, edit map: Table<Name, Int>, key: Name, value: Int) {
     return
   }
 
-  (level, choices) = @choices(map.layout.route(hashing.hash_of(key, map.seed)))
+  (level, choices) = @choices(map.layout.route(hashing.hash_of(key, map.hasher)))
   if @entries.size == map.capacity {
     expect map.put(key, value) fails :full
   } else if choices.is_empty() {

@@ -1,10 +1,23 @@
 // How keys are hashed. A key only lists its parts, and the Hasher does the mixing, so keys that
 // follow a pattern spread as well as random ones.
-import siphash
+import hint
+import splitmix
 import type_parts { Array }
 
 // A hash of a table's seed and the parts of a key that have been added so far.
-pub type Hasher { state: u64 }
+pub type Hasher { state: u64, secret: Secret }
+
+// Random words that come from the seed, and keep anyone from choosing bytes that collide.
+type Secret { a: u64, b: u64, c: u64, d: u64, e: u64, f: u64, for_size: u64 }
+
+// Returns a Hasher that no part has been added to.
+pub fn seeded(seed: u64) -> Hasher {
+  var state = seed
+  var words = [u64(0); 8]
+  for edit word in words { word = splitmix.next(edit state) }
+  [start, a, b, c, d, e, f, for_size] = words
+  Hasher { state: start, secret: Secret { a, b, c, d, e, f, for_size } }
+}
 
 // What a table asks of its keys. Equal keys have to add the same parts, and different keys should
 // add different ones.
@@ -14,23 +27,74 @@ pub type Hasher { state: u64 }
 //     }
 pub trait Hashed { hash(self, hasher: Hasher) -> Hasher uses nothing }
 
-pub inline fn hash_of<K: Hashed>(key: K, seed: u64) -> u64 {
-  Hashed.hash(key, Hasher { state: seed }).state
-}
+pub inline fn hash_of<K: Hashed>(key: K, hasher: Hasher) -> u64 { Hashed.hash(key, hasher).state }
 
 pub fn Hasher.add<T: Hashed>(self, part: T) -> Hasher { Hashed.hash(part, self) }
 
-// Adds a run of bytes, much faster than one at a time. It uses SipHash since a table refuses keys
-// that collide too often, and the quicker hashes have collisions that work for every seed.
-pub fn Hasher.add_bytes(self, bytes: [u8]) -> Hasher {
-  var secret = [u8(0); 16]
-  secret.store_le64(0, @state)
-  Hasher { state: siphash.siphash13(secret, 0, bytes) }
+const block_size = 48
+
+// Adds a run of bytes, much faster than one at a time.
+pub inline fn Hasher.add_bytes(self, bytes: [u8]) -> Hasher {
+  state = if 8 <= bytes.size <= block_size {
+    @secret.mix_block(@state, bytes, bytes.size)
+  } else {
+    @secret.mix_short_or_long(@state, bytes)
+  }
+
+  Hasher { ..self, state }
+}
+
+fn Secret.mix_short_or_long(self, start: u64, bytes: [u8]) -> u64 {
+  require bytes.size < 8 or bytes.size > block_size
+
+  hint.no_inline()
+  if bytes.size < 8 {
+    return @mix(start, [bytes.load_le64_padded(), 0, 0, 0, 0, 0], bytes.size)
+  }
+
+  // The last block overlaps the one before it, unless the size is a whole number of blocks.
+  last = bytes.size - block_size
+  var state = start
+  for at in 0..last by block_size {
+    state = @mix_block(state, bytes[at..at + block_size], bytes.size)
+  }
+
+  @mix_block(state, bytes[last..], bytes.size)
+}
+
+// Reads a block as six words that overlap enough to fit it, so that nothing branches on its size.
+inline fn Secret.mix_block(self, state: u64, block: [u8], size: Size) -> u64 {
+  require 8 <= block.size <= block_size
+
+  last = block.size - 8
+  step = (last + 3) / 5
+  words = [
+    block.load_le64(0),
+    block.load_le64(step),
+    block.load_le64(2 * step),
+    block.load_le64(last - 2 * step),
+    block.load_le64(last - step),
+    block.load_le64(last),
+  ]
+
+  @mix(state, words, size)
+}
+
+// This is UMAC's universal hash, NH, which adds up the products of pairs of words. A table refuses
+// keys that collide too often, so every factor has its own secret. The quick hashes that use
+// constants there have collisions that work for every seed.
+inline fn Secret.mix(self, state: u64, words: [u64; 6], size: Size) -> u64 {
+  (a, b) = (words[0] +% @a, words[1] +% @b)
+  (c, d) = (words[2] +% @c, words[3] +% @d)
+  (e, f) = (words[4] +% @e, words[5] +% @f)
+  low = a *% b +% c *% d +% e *% f
+  high = a.mul_high(b) +% c.mul_high(d) +% e.mul_high(f)
+  fold(state +% low, @for_size +% u64(size) +% high)
 }
 
 // It takes two rounds. After one, keys that are a fixed step apart can crowd into a few buckets.
 inline fn Hasher.add_word(self, word: u64) -> Hasher {
-  Hasher { state: fold(fold(@state ^ word, 0xbf58_476d_1ce4_e5b9), 0x94d0_49bb_1331_11eb) }
+  Hasher { ..self, state: fold(fold(@state ^ word, 0xbf58_476d_1ce4_e5b9), 0x94d0_49bb_1331_11eb) }
 }
 
 // Multiplies two words, and mixes the halves of their product.
@@ -79,11 +143,11 @@ pub Char is Hashed {
 }
 
 pub Text is Hashed {
-  fn hash(self, hasher: Hasher) -> Hasher { hasher.add_bytes(self) }
+  inline fn hash(self, hasher: Hasher) -> Hasher { hasher.add_bytes(self) }
 }
 
 pub Str is Hashed {
-  fn hash(self, hasher: Hasher) -> Hasher { hasher.add_bytes(self) }
+  inline fn hash(self, hasher: Hasher) -> Hasher { hasher.add_bytes(self) }
 }
 
 pub Pair<A: Hashed, B: Hashed> is Hashed {

@@ -14,6 +14,12 @@ test "numbers that are a fixed step apart spread well" {
   expect spreads_well(each(0, 1), id => id * step)
 }
 
+test "texts that differ only in a number spread well" {
+  padding = "-".repeat(each(0, 6, 20, 44, 100))
+  expect spreads_well<Text>(0, id => "{padding}{id}")
+    and spreads_well<Text>(0, id => "{id}{padding}")
+}
+
 test "the cells of a grid spread well" {
   width = each(2, 64, 1000)
   expect spreads_well(0, id => (id / width, id % width))
