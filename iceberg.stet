@@ -104,11 +104,10 @@ pub inline fn Table.put(edit self, take key: K, take value: V) -> ignorable Hand
 
   if @size == @capacity { fail :full }
   slot = tags.vacancy(@tags, @layout.route(hash)) else fail :crowded
-  @slots.fill(slot, Entry { key, value })
   @tags[slot] = tags.tag_of(hash)
   @size += 1
   @occupancy.of(@layout.level_of(slot)).used += 1
-  @slots.handle(slot)
+  @slots.fill(slot, Entry { key, value })
 }
 
 // Returns the key's value itself, so `if edit table.get(key) is some(value)` can change it in

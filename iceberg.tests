@@ -101,6 +101,10 @@ fn Model.compare(self, map: Table<Name, Int>) {
 // Each round mostly puts or mostly removes, so the table fills, drains and fills again.
 fn run_against_model(capacity: Size, families: Int, packing: Packing, seed: u64) {
   var map = Table<Name, Int>.new(capacity, seed, packing), model = Model {}, rng = random.new(seed)
+
+  // Half of the tables use up their counter of serials along the way.
+  if seed % 2 == 0 { slots.skip_to_counter_end(edit map.slots, u32(capacity)) }
+
   for percent_puts in [100, 70, 10, 90, 50] {
     for _ in 0..2 * capacity + 2 {
       key = Name { id: rng.below(2 * capacity + 2), families }
@@ -116,7 +120,12 @@ fn run_against_model(capacity: Size, families: Int, packing: Packing, seed: u64)
 }
 
 test "it agrees with the model, whether keys collide always, often or by chance" {
-  run_against_model(500, families: each(1, 3, 20, 1_000_000), packing: each(Packing.all), seed: 1)
+  run_against_model(
+    500,
+    families: each(1, 3, 20, 1_000_000),
+    packing: each(Packing.all),
+    seed: each(1, 2),
+  )
 }
 
 test "it agrees with the model on generated tables" (

@@ -1,4 +1,10 @@
-// No test could wear a slot out by using it, so this skips to its last entry.
+// No test could use up the counter by filling slots, so this leaves it only a few more serials.
+pub fn skip_to_counter_end<K: Owned, V: Owned>(edit slots: Slots<K, V>, serials_left: u32) {
+  slots.counter = slots.counter_end - serials_left
+}
+
+// Nor could one wear a slot out, so this skips to its last entry.
 pub fn skip_to_last_use<K: Owned, V: Owned>(edit slots: Slots<K, V>, slot: Int) {
-  slots.stamps[slot] = (~slots.number_mask <<% 1) | u64(slot)
+  skip_to_counter_end(edit slots, 0)
+  slots.cells[slot].set_serial(slots.last_serial - 1)
 }

@@ -1,9 +1,14 @@
 // A fixed row of slots for entries, and the checked handles that refer to them.
 //
-// Each slot has a stamp. Its low bits are the slot's number, and the rest count the entries that
-// have been removed from it. A handle is a copy of the stamp, so it stops matching at the next
-// removal. The count gets every bit that the number doesn't need, since a table can't grow to
-// replace a slot whose count runs out, and one busy key would use up 32 bits in a minute.
+// Each entry gets a serial number that's higher than any that its slot has had before. A handle is
+// the slot's number and that serial, so it never matches a later entry. The serial gets every bit
+// that the number doesn't need, since a table can't grow to replace a slot whose serials run out,
+// and one busy key would use up 32 bits in a minute.
+//
+// At first the serials come from one counter for the whole row, so filling a slot doesn't have to
+// wait to read it. That would wear all the slots out together, so the counter stops early on. From
+// then on each slot counts for itself.
+import hint
 
 // Refers to an entry whose value is a V, in eight bytes. Use it only with the table that it came
 // from, or a later copy of that table. In any other, it may find an unrelated entry.
@@ -13,13 +18,36 @@ Handle is Equal
 
 pub data Entry<K, V> { key: K, value: V }
 
+type Serial = u64 where it < 1 << 56
+
+// The serial of a slot's latest entry is kept beside it, so that a handle costs one cache miss.
+// It's in three pieces, which often fit in the padding after the entry.
+type Cell<K: Owned, V: Owned> {
+  entry: Entry<K, V>? = none,
+  low: u32 = 0,
+  middle: u16 = 0,
+  high: u8 = 0,
+}
+
+inline fn Cell.serial(self) -> Serial { u64(@low) + (u64(@middle) << 32) + (u64(@high) << 48) }
+
+inline fn Cell.set_serial(edit self, serial: Serial) {
+  (@low, @middle, @high) = (u32.wrap(serial), u16.wrap(serial >> 32), u8(serial >> 48))
+}
+
 pub type Slots<K: Owned, V: Owned> {
-  entries: List<Entry<K, V>?>,
-  stamps: List<u64>,
-  number_mask: u64,
-} where stamps.size == entries.size
-  tested claim (@number_mask & (@number_mask +% 1)) == 0 and @number_mask < 1 << 57
-  tested claim every slot, stamp in @stamps { (stamp & @number_mask) == slot }
+  cells: List<Cell<K, V>>,
+  number_bits: Int where 8 <= it <= 57,
+  number_mask: u64 where it < 1 << 57,
+  last_serial: Serial,
+  counter: u32,
+  counter_end: u32,
+}
+  tested claim @number_mask == (u64(1) << @number_bits) - 1 and @cells.size <= @number_mask
+  tested claim @last_serial == u64.max_value() >> @number_bits and @counter_end <= @last_serial
+  tested claim every cell in @cells {
+    cell.serial() <= if @counter < @counter_end { u64(@counter) } else { @last_serial }
+  }
 
 pub fn Slots.new(count: Size) -> Slots<K, V> {
   tested claim result.count() == count
@@ -27,24 +55,31 @@ pub fn Slots.new(count: Size) -> Slots<K, V> {
     result.entry(slot) is none and not result.is_worn_out(slot)
   }
 
+  number_bits = max(8, u64(count).bit_width())
+  last_serial = u64.max_value() >> number_bits
+
   Slots {
-    entries: List.filled_by(count, _ => none),
-    stamps: List.filled_by(count, slot => u64(slot)),
-    number_mask: (u64(1) << u64(count).bit_width()) - 1,
+    cells: List.filled_by(count, _ => Cell {}),
+    number_bits,
+    number_mask: (u64(1) << number_bits) - 1,
+    last_serial,
+    counter: 0,
+    // The counter fits in a serial's low piece, and costs a slot at most 1/256 of its serials.
+    counter_end: u32(min(last_serial / 256, u32.max_value())),
   }
 }
 
-pub fn Slots.count(self) -> Size { @entries.size }
+pub fn Slots.count(self) -> Size { @cells.size }
 
-pub fn Slots.entry(self, slot: Int) -> read Entry<K, V>? { try @entries[slot] }
+pub fn Slots.entry(self, slot: Int) -> read Entry<K, V>? { try @cells[slot].entry }
 
-pub fn Slots.value(self, slot: Int) -> edit V? { (try @entries[slot]).value }
+pub fn Slots.value(self, slot: Int) -> edit V? { (try @cells[slot].entry).value }
 
 pub inline fn Slots.holds<K: Owned + Equal, V>(self, slot: Int, key: K) -> Bool {
-  @entries[slot] is some(entry) and entry.key == key
+  @cells[slot].entry is some(entry) and entry.key == key
 }
 
-pub fn Slots.handle(self, slot: Int) -> Handle<V> { Handle { stamp: @stamps[slot] } }
+pub inline fn Slots.handle(self, slot: Int) -> Handle<V> { @handle_for(slot, @serial(slot)) }
 
 // Returns the slot of a handle's entry, or none if the entry has been removed.
 pub inline fn Slots.locate(self, handle: Handle<V>) -> Int? {
@@ -53,38 +88,77 @@ pub inline fn Slots.locate(self, handle: Handle<V>) -> Int? {
     (result == slot) == (@handle(slot) == handle and @entry(slot) is not none)
   }
 
-  slot = Int(handle.stamp & @number_mask)
-  if @stamps.get(slot) == handle.stamp and @entries[slot] is not none { slot } else { none }
+  slot = @slot_in(handle)
+  if slot < @count() and @serial(slot) == @serial_in(handle) and @entry(slot) is not none {
+    slot
+  } else {
+    none
+  }
 }
 
-pub fn Slots.fill(edit self, slot: Int, take entry: Entry<K, V>) {
-  require @entries[slot] is none, not @is_worn_out(slot)
+// Puts an entry in a vacant slot, and returns its handle.
+pub inline fn Slots.fill(edit self, slot: Int, take entry: Entry<K, V>) -> ignorable Handle<V> {
+  proved require 0 <= slot < @count() and @entry(slot) is none and not @is_worn_out(slot)
+  tested claim result == @handle(slot)
+  tested claim @keeps_expired(old self)
 
-  @entries[slot] = entry
+  @cells[slot].entry = entry
+  if @is_counting() {
+    @counter += 1
+    @cells[slot].low = @counter
+    return @handle_for(slot, @counter)
+  }
+
+  hint.cold_path()
+  serial = @cells[slot].serial() + 1
+  @cells[slot].set_serial(serial)
+  @handle_for(slot, serial)
 }
 
 pub fn Slots.set_value(edit self, slot: Int, take value: V) {
-  edit entry = @entries[slot] else panic("only a slot with an entry has its value set")
+  edit entry = @cells[slot].entry else panic("only a slot with an entry has its value set")
   entry.value = value
 }
 
-pub fn Slots.vacate(edit self, slot: Int) -> Entry<K, V> {
+pub inline fn Slots.vacate(edit self, slot: Int) -> Entry<K, V> {
   tested claim @has_expired((old self).handle(slot))
   tested claim @keeps_expired(old self)
 
-  entry = @entries[slot].take() else panic("only a slot with an entry is vacated")
-  @stamps[slot] += @number_mask + 1
-  entry
+  @cells[slot].entry.take() else panic("only a slot with an entry is vacated")
 }
 
-// Whether a slot's count has run out. It mustn't be filled again, since starting over at 0 would
-// revive its old handles.
-pub fn Slots.is_worn_out(self, slot: Int) -> Bool { @stamps[slot] >= ~@number_mask }
+// Whether a slot is vacant and its serials have run out. It mustn't be filled again, since starting
+// over would revive its old handles.
+pub inline fn Slots.is_worn_out(self, slot: Int) -> Bool {
+  not @is_counting() and @cells[slot].serial() == @last_serial and @entry(slot) is none
+}
 
-// Whether a handle's slot has moved on to a later count.
+inline fn Slots.is_counting(self) -> Bool { @counter < @counter_end }
+
+// While the counter runs, a serial is all in its low piece.
+inline fn Slots.serial(self, slot: Int) -> Serial {
+  if @is_counting() { return u64(@cells[slot].low) }
+  hint.cold_path()
+  @cells[slot].serial()
+}
+
+inline fn Slots.handle_for(self, slot: Int, serial: Serial) -> Handle<V> {
+  Handle { stamp: (serial << @number_bits) | u64(slot) }
+}
+
+inline fn Slots.slot_in(self, handle: Handle<V>) -> Int { Int(handle.stamp & @number_mask) }
+
+inline fn Slots.serial_in(self, handle: Handle<V>) -> u64 { handle.stamp >> @number_bits }
+
+// Whether a handle's slot has lost the entry with that serial, or moved on to a later one.
 pub spec fn Slots.has_expired(self, handle: Handle<V>) -> Bool {
-  slot = handle.stamp & @number_mask
-  slot < @stamps.size and handle.stamp < @stamps[slot]
+  slot = @slot_in(handle)
+  slot < @count()
+    and if @entry(slot) is none {
+      @serial_in(handle) <= @serial(slot)
+    } else {
+      @serial_in(handle) < @serial(slot)
+    }
 }
 
 pub spec fn Slots.keeps_expired(self, before: Slots<K, V>) -> Bool {
@@ -94,9 +168,9 @@ pub spec fn Slots.keeps_expired(self, before: Slots<K, V>) -> Bool {
 }
 
 pub spec fn Slots.has_distinct_keys<K: Owned + Equal, V>(self) -> Bool {
-  every i in 0..@entries.size {
-    every j in 0..@entries.size {
-      if @entries[i] is some(a) and @entries[j] is some(b) and a.key == b.key { i == j }
+  every i in 0..@cells.size {
+    every j in 0..@cells.size {
+      if @cells[i].entry is some(a) and @cells[j].entry is some(b) and a.key == b.key { i == j }
     }
   }
 }
@@ -104,7 +178,7 @@ pub spec fn Slots.has_distinct_keys<K: Owned + Equal, V>(self) -> Bool {
 pub spec fn Slots.keeps_key<K: Owned + Equal, V>(self, key: K, before: Slots<K, V>) -> Bool {
   @count() == before.count() and every slot in 0..@count() {
     if @holds(slot, key) or before.holds(slot, key) {
-      identical(@entries[slot], before.entries[slot])
+      identical(@cells[slot].entry, before.cells[slot].entry)
     }
   }
 }

@@ -31,3 +31,17 @@ test "a slot wears out before its count can start over" {
   _ = slots.vacate(slot)
   expect slots.is_worn_out(slot) and slots.locate(seal) is none
 }
+
+test "handles stay apart as the counter stops, and as a serial outgrows its low piece" {
+  var slots = Slots<Text, Int>.new(3), stale = List<Handle<Int>>()
+  kept = slots.fill(2, entry("kept"))
+  skip_to_counter_end(edit slots, each(0, 1, 2, 5))
+  for round in 0..12 {
+    slot = round % 2
+    handle = slots.fill(slot, entry("seal"))
+    expect handle == slots.handle(slot) and slots.locate(handle) == slot
+    expect slots.locate(kept) == 2 and stale.all(each => slots.locate(each) is none)
+    _ = slots.vacate(slot)
+    stale.push(handle)
+  }
+}
