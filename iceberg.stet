@@ -103,7 +103,7 @@ pub inline fn Table.put(edit self, take key: K, take value: V) -> ignorable Hand
   }
 
   if @size == @capacity { fail :full }
-  slot = tags.vacancy(@tags, @layout.route(hash)) else fail :crowded
+  slot = tags.vacancy(@tags, @layout.route(hash), layout.home_of(hash)) else fail :crowded
   @tags[slot] = tags.tag_of(hash)
   @size += 1
   @occupancy.of(@layout.level_of(slot)).used += 1
@@ -139,6 +139,7 @@ pub inline fn Table.handle_of(self, key: K) -> Handle<V>? { @slots.handle(try @s
 // `get` copies a Str into a Text, and `handle_by(word, key => key == word)` doesn't.
 pub fn Table.handle_by(self, stand_in: any Hashed, is_key: pure fn(K) -> Bool) -> Handle<V>? {
   hash = hashing.hash_of(stand_in, @hasher)
+  @prefetch_home(hash)
   found = tags.search(@tags, @layout, hash, @uses_overflow(), slot => {
     @slots.entry(slot) is some(entry) and is_key(entry.key)
   })
@@ -211,7 +212,12 @@ inline fn Table.search(self, key: K, hash: u64) -> Int? {
     }
   }
 
+  @prefetch_home(hash)
   tags.search(@tags, @layout, hash, @uses_overflow(), slot => @slots.holds(slot, key))
+}
+
+inline fn Table.prefetch_home(self, hash: u64) {
+  @slots.prefetch(@layout.front_of(hash) + layout.home_of(hash))
 }
 
 inline fn Table.uses_overflow(self) -> Bool { @occupancy.overflow.used != 0 }

@@ -3,14 +3,15 @@ import random
 
 test "a worn-out slot is retired, and the table carries on without it" {
   var map = Table<Int, Int>.new(60, seed: 1)  // This has one front bucket, which starts at slot 0.
+  home = layout.home_of(hashing.hash_of(1, map.hasher))
   oldest = map.put(1, 10)
   map.remove(1)
-  slots.skip_to_last_use(edit map.slots, 0)
+  slots.skip_to_last_use(edit map.slots, home)
   last = map.put(1, 20)
-  expect map.slots.locate(last) == 0
+  expect map.slots.locate(last) == home
   map.remove(1)
 
-  expect map.slots.locate(map.put(1, 30)) == 1
+  expect map.slots.locate(map.put(1, 30)) == home + 1
   expect map.at(oldest) is none and map.at(last) is none and map.get(1) == 30
   expect map.occupancy.front == LevelOccupancy { used: 1, slots: 63 }
 }

@@ -29,6 +29,13 @@ pub type Layout { front_buckets: Size, back_pairs: Size }
 // A slot's number. It isn't a Size, since a layout has more slots than its capacity.
 pub type Slot = Int where 0 <= it < 1 << 58
 
+// Where in its front bucket a key looks for a vacant slot first. Most keys end up there or just
+// after it, so a search can start to fetch that entry while it waits for the bucket's tags.
+pub type Home = Int where 0 <= it < front_size
+
+// A home is even, since two small entries share a cache line. Its bits aren't used by the tag.
+pub inline fn home_of(hash: u64) -> Home { Int((hash >> 16) & 62) }
+
 // The first slot of each bucket that a key may use, in the order that they're searched.
 pub data Route { front: Slot, first_back: Slot, second_back: Slot, overflow: Slot }
 

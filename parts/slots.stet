@@ -71,6 +71,9 @@ pub fn Slots.new(count: Size) -> Slots<K, V> {
 
 pub fn Slots.count(self) -> Size { @cells.size }
 
+// Starts to fetch a slot that may be read soon.
+pub inline fn Slots.prefetch(self, slot: Int) { @cells.prefetch(slot) }
+
 pub fn Slots.entry(self, slot: Int) -> read Entry<K, V>? { try @cells[slot].entry }
 
 pub fn Slots.value(self, slot: Int) -> edit V? { (try @cells[slot].entry).value }

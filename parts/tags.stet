@@ -7,7 +7,7 @@
 import hint
 import masks
 import cpu/simd512
-import ./layout { Layout, Route, back_size, front_size, overflow_size }
+import ./layout { Home, Layout, Route, back_size, front_size, overflow_size }
 
 pub type Tag = u16
 
@@ -76,9 +76,9 @@ inline fn search_route(tags: [Tag], route: Route, tag: Tag, is_match: fn(Int) ->
     else first_match(route.overflow, large_mask(tags, route.overflow, tag), is_match)
 }
 
-// Chooses the slot for a new key: in its front bucket, or else in the emptier of its back buckets,
-// or else in the overflow area. Returns none if they're all full.
-pub inline fn vacancy(tags: [Tag], route: Route) -> Int? {
+// Chooses the slot for a new key: in its front bucket, going round from its home, or else in the
+// emptier of its back buckets, or else in the overflow area. Returns none if they're all full.
+pub inline fn vacancy(tags: [Tag], route: Route, home: Home) -> Int? {
   spec front_is_full = is_full(tags, route.front, front_size)
   spec back_is_full =
     is_full(tags, route.first_back, back_size) and is_full(tags, route.second_back, back_size)
@@ -105,7 +105,7 @@ pub inline fn vacancy(tags: [Tag], route: Route) -> Int? {
   }
 
   front = large_mask(tags, route.front, vacant)
-  if front != 0 { return route.front + masks.first_set_bit(front) }
+  if front != 0 { return route.front + first_set_bit_from(front, home) }
 
   first = small_mask(tags, route.first_back, vacant)
   second = small_mask(tags, route.second_back, vacant)
@@ -117,6 +117,13 @@ pub inline fn vacancy(tags: [Tag], route: Route) -> Int? {
 
   spare = large_mask(tags, route.overflow, vacant)
   if spare != 0 { route.overflow + masks.first_set_bit(spare) } else { none }
+}
+
+// Returns the first bit that's set at or after `start`, going round to bit 0 after bit 63.
+inline fn first_set_bit_from(mask: u64, start: Home) -> Int {
+  tested claim if mask != 0 { 0 <= result < 64 and has_bit(mask, result) }
+
+  (masks.first_set_bit(mask.rotate_right(start)) + start) & 63
 }
 
 inline fn first_match(start: Int, candidates: u64, is_match: fn(Int) -> Bool) -> Int? {

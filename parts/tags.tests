@@ -5,7 +5,9 @@ fn tags_with(tag: Tag, slots: [Int], elsewhere: Tag) -> List<Tag> {
   List.filled_by(256, slot => if slots.has(slot) { tag } else { elsewhere })
 }
 
-fn chosen_among(vacant_slots: [Int]) -> Int? { vacancy(tags_with(vacant, vacant_slots, 9), route) }
+fn chosen_among(vacant_slots: [Int]) -> Int? {
+  vacancy(tags_with(vacant, vacant_slots, 9), route, 0)
+}
 
 test chosen_among {
   [64]                      => 64
@@ -18,8 +20,14 @@ test chosen_among {
   [63, 128, 143, 160, 175]  => none
 }
 
+test "the front bucket is tried from the key's home, and round to its start" {
+  tags = tags_with(vacant, [66, 100, 144], 9)
+  expect vacancy(tags, route, each(0, 2, 38, 62)) == 66
+  expect vacancy(tags, route, each(4, 36)) == 100
+}
+
 test "a retired slot isn't vacant" {
-  expect vacancy(tags_with(vacant, [200], retired), route) == 200
+  expect vacancy(tags_with(vacant, [200], retired), route, 0) == 200
 }
 
 test "a search reaches just the slots on its route" {
