@@ -32,7 +32,12 @@ pub type Table<K: Hashed + Equal + Owned, V: Owned> {
   layout: Layout,
   tags: List<Tag>,
   slots: Slots<K, V>,
-} where size <= capacity, tags.size == layout.slot_count(), slots.count() == tags.size
+  latest_slot: Int,
+}
+  where size <= capacity,
+    0 <= latest_slot < tags.size,
+    tags.size == layout.slot_count(),
+    slots.count() == tags.size
   // No expired handle is revived, and the table stays valid. The exceptions only lend a value.
   claim every pub method except [get, at, follow] { @slots.keeps_expired(old @slots) }
   claim every pub method except [get, at, follow] {
@@ -69,6 +74,7 @@ pub fn Table.new(capacity: Size, seed: u64, packing: Packing = :turnover) -> Tab
     layout: buckets,
     tags: List.filled(buckets.slot_count(), tags.vacant),
     slots: Slots(buckets.slot_count()),
+    latest_slot: 0,
   }
 }
 
@@ -105,6 +111,7 @@ pub inline fn Table.put(edit self, take key: K, take value: V) -> ignorable Hand
   if @size == @capacity { fail :full }
   slot = tags.vacancy(@tags, @layout.route(hash), layout.home_of(hash)) else fail :crowded
   @tags[slot] = tags.tag_of(hash)
+  @latest_slot = slot
   @size += 1
   @occupancy.of(@layout.level_of(slot)).used += 1
   @slots.fill(slot, Entry { key, value })
@@ -171,10 +178,11 @@ pub inline fn Table.remove_at(edit self, handle: Handle<V>) -> ignorable Entry<K
 }
 
 pub inline fn Table.tiny_ref_of(self, key: K) -> TinyRef? {
-  tested claim (result is not none) == @has(key)
+  tested claim if @is_valid() { (result is not none) == @has(key) }
 
-  hash = hashing.hash_of(key, @hasher)
-  tiny_refs.encode(@layout.route(hash), try @search(key, hash))
+  // A reference is usually asked for as soon as its key is put, and then it needs no search.
+  slot = if @slots.holds(@latest_slot, key) { @latest_slot } else { try @slot_of(key) }
+  tiny_refs.encode(@layout, slot)
 }
 
 // Like `get`, but it reads just the one slot that the reference names, and returns none if the key

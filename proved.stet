@@ -25,7 +25,7 @@ pub fn remove_and_carry_on(edit map: Table<Int, Int>, key: Int, changes: [Change
 
 // A key's own reference finds its value.
 pub fn reference_is_followed(map: Table<Int, Int>, key: Int) -> Bool {
-  claim result
+  claim if map.is_valid() { result }
 
   tiny_ref = map.tiny_ref_of(key) else return not map.has(key)
   map.follow(key, tiny_ref) == map.get(key)

@@ -97,12 +97,12 @@ pub inline fn Layout.route(self, hash: u64) -> Route {
   // The hash is mixed again so that the keys of one front bucket spill all over the back.
   back_hash = hash *% splitmix.increment
   first = pick(back_hash, @back_pairs)
-  second = @back_pairs + pick(back_hash.rotate_left(32), @back_pairs)
+  second = pick(back_hash.rotate_left(32), @back_pairs)
 
   Route {
     front: @front_of(hash),
     first_back: @back_start() + first * back_size,
-    second_back: @back_start() + second * back_size,
+    second_back: @second_back_start() + second * back_size,
     overflow: @overflow_start(),
   }
 }
@@ -110,8 +110,9 @@ pub inline fn Layout.route(self, hash: u64) -> Route {
 // The start of a route, for a search that may not need the rest.
 pub inline fn Layout.front_of(self, hash: u64) -> Slot { pick(hash, @front_buckets) * front_size }
 
-fn Layout.back_start(self) -> Int { @slots_in(:front) }
-fn Layout.overflow_start(self) -> Int { @back_start() + @slots_in(:back) }
+pub fn Layout.back_start(self) -> Int { @slots_in(:front) }
+pub fn Layout.second_back_start(self) -> Int { @back_start() + @back_pairs * back_size }
+pub fn Layout.overflow_start(self) -> Int { @back_start() + @slots_in(:back) }
 
 // Chooses one of `count` buckets by a hash's high bits. It needs no division and no power of two.
 inline fn pick(hash: u64, count: Size) -> Int {

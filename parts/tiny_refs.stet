@@ -1,6 +1,6 @@
 // One-byte references. A key can only be in the slots of its own route, so it's enough to number
 // those: the front bucket first, then the two back buckets, and then the overflow area.
-import ./layout { Route, back_size, front_size, overflow_size }
+import ./layout { Layout, Route, back_size, front_size, overflow_size }
 
 // Says which of a key's slots holds its entry, so it means nothing without the key. A byte from 160
 // up names no slot, and you can use those as marks of your own.
@@ -11,18 +11,21 @@ const second_back_byte = first_back_byte + back_size
 const overflow_byte = second_back_byte + back_size
 const unused_byte = overflow_byte + overflow_size
 
-pub inline fn encode(route: Route, slot: Int) -> TinyRef {
-  require route.has(slot)
-  tested claim decode(route, result) == slot
+// Buckets start at multiples of their size, so a slot has the same byte on every route that has it.
+pub inline fn encode(layout: Layout, slot: Int) -> TinyRef {
+  require 0 <= slot < layout.slot_count()
+  tested claim every hash: u64 {
+    if layout.route(hash).has(slot) { decode(layout.route(hash), result) == slot }
+  }
 
-  byte = if route.has_in_front(slot) {
-    slot - route.front
-  } else if route.has_in_first_back(slot) {
-    first_back_byte + (slot - route.first_back)
-  } else if route.has_in_second_back(slot) {
-    second_back_byte + (slot - route.second_back)
+  byte = if slot < layout.back_start() {
+    slot % front_size
+  } else if slot < layout.second_back_start() {
+    first_back_byte + slot % back_size
+  } else if slot < layout.overflow_start() {
+    second_back_byte + slot % back_size
   } else {
-    overflow_byte + (slot - route.overflow)
+    overflow_byte + (slot - layout.overflow_start())
   }
 
   TinyRef { byte: u8(byte) }

@@ -24,6 +24,16 @@ test "a removed key's reference doesn't find the key that takes its slot" {
   expect map.tiny_ref_of(clash(500)) == stale and map.follow(key, stale) is none
 }
 
+test "a key has the same reference just after it's put as it has later" {
+  var map = table_of_clashes(0), early = List<TinyRef>()
+  for id in 0..160 {
+    map.put(clash(id), id)
+    early.push(try map.tiny_ref_of(clash(id)))
+  }
+
+  for id, tiny_ref in early { expect map.tiny_ref_of(clash(id)) == tiny_ref }
+}
+
 test "a value can be changed through its reference" {
   var map = table_of_clashes(1)
   if edit map.follow(clash(0), try map.tiny_ref_of(clash(0))) is some(value) { value = 7 }
