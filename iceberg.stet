@@ -195,9 +195,10 @@ pub fn Table.follow(self, key: K, tiny_ref: TinyRef) -> edit V? {
 
 // Calls `visit` on every entry, in an order that depends on the seed. It stops if `visit` fails.
 pub fn Table.each<K, V, E>(self, visit: fn(Handle<V>, K, V) fails E) fails E {
-  for slot in 0..@slots.count() {
-    if @slots.entry(slot) is some(entry) { visit(@slots.handle(slot), entry.key, entry.value) }
-  }
+  tags.each_used(@tags, slot => {
+    entry = @slots.entry(slot) else panic("a slot with a key's tag has an entry")
+    visit(@slots.handle(slot), entry.key, entry.value)
+  })
 }
 
 // Removes the entries for which `keep` returns false. The others stay where they are.

@@ -94,6 +94,14 @@ fn Model.compare(self, map: Table<Name, Int>) {
     expect map.follow(key, placed.tiny_ref) == placed.value
   }
 
+  var visited = Set<Name>()
+  map.each((handle, key, value) => {
+    expect not visited.has(key) and @entries[key].handle == handle and @entries[key].value == value
+    visited.add(key)
+  })
+
+  expect visited.size == @entries.size
+
   for level in Level.all {
     expect map.occupancy.of(level).used == @entries.count((_, placed) => placed.level == level)
   }

@@ -119,6 +119,21 @@ pub inline fn vacancy(tags: [Tag], route: Route, home: Home) -> Int? {
   if spare != 0 { route.overflow + masks.first_set_bit(spare) } else { none }
 }
 
+// Calls `visit` on each slot that has a key's tag, in order. Taking them from a mask saves a branch
+// that would go wrong at every vacant slot.
+pub inline fn each_used<E>(tags: [Tag], visit: fn(Int) fails E) fails E {
+  require tags.size % 32 == 0
+
+  for start in 0..tags.size by 32 {
+    run = tags[start..start + 32]
+    var left = u64(masks.bitmask_x32(lane => run[lane] > retired))
+    while left != 0 {
+      visit(start + masks.first_set_bit(left))
+      left = masks.clear_first_set_bit(left)
+    }
+  }
+}
+
 // Returns the first bit that's set at or after `start`, going round to bit 0 after bit 63.
 inline fn first_set_bit_from(mask: u64, start: Home) -> Int {
   tested claim if mask != 0 { 0 <= result < 64 and has_bit(mask, result) }
