@@ -61,8 +61,8 @@ NoRoom is Shown {
 // knows the seed can choose keys that crowd others out, so pass `Random.bytes(8).load_le64(0)`
 // unless you need the same slots on every run.
 pub fn Table.new(capacity: Size, seed: u64, packing: Packing = :turnover) -> Table<K, V> {
-  tested claim result.is_valid() and result.size == 0 and result.capacity == capacity
-  tested claim every key: K { result.get(key) is none }
+  claim result.is_valid() and result.size == 0 and result.capacity == capacity
+  claim every key: K { result.get(key) is none }
 
   buckets = Layout(capacity, packing)
 
@@ -81,23 +81,23 @@ pub fn Table.new(capacity: Size, seed: u64, packing: Packing = :turnover) -> Tab
 // Stores a value under a key, and returns the entry's handle. If the key is there already, only its
 // value is replaced, so it keeps its handle. A failure changes nothing.
 pub inline fn Table.put(edit self, take key: K, take value: V) -> ignorable Handle<V> fails NoRoom {
-  tested claim every handle: Handle<V> { @keeps_in_place(handle, old self) }
-  tested claim if fails { identical(self, old self) }
-  tested claim if succeeds {
+  claim every handle: Handle<V> { @keeps_in_place(handle, old self) }
+  claim if fails { identical(self, old self) }
+  claim if succeeds {
     identical(@at(result), some(old value)) and @key_at(result) == old key
   }
 
-  tested claim every other: K { other == old key or @keeps_key(other, old self) }
+  claim every other: K { other == old key or @keeps_key(other, old self) }
 
   // Only a new key is refused, and only if there's no room for it.
-  tested claim if fails :full { @size == @capacity }
-  tested claim if fails and @is_valid() { not @has(old key) }
-  tested claim if fails :crowded and @is_valid() {
+  claim if fails :full { @size == @capacity }
+  claim if fails and @is_valid() { not @has(old key) }
+  claim if fails :crowded and @is_valid() {
     every level: Level { @is_full_for(old key, level) }
   }
 
   // A new key only goes past a level if its buckets there are full.
-  tested claim if succeeds and (old self).is_valid() and (old self).at(result) is none {
+  claim if succeeds and (old self).is_valid() and (old self).at(result) is none {
     (@level_at(result) == :front or (old self).is_full_for(old key, :front))
       and (@level_at(result) != :overflow or (old self).is_full_for(old key, :back))
   }
@@ -125,7 +125,7 @@ pub inline fn Table.has(self, key: K) -> Bool { @slot_of(key) is not none }
 
 // Removes a key and returns its value. Every handle to the entry is rejected from then on.
 pub inline fn Table.remove(edit self, key: K) -> ignorable V? {
-  tested claim every handle: Handle<V> {
+  claim every handle: Handle<V> {
     if (old self).handle_of(key) == handle {
       @has_expired(handle)
     } else {
@@ -133,9 +133,9 @@ pub inline fn Table.remove(edit self, key: K) -> ignorable V? {
     }
   }
 
-  tested claim identical(result, (old self).get(key))
-  tested claim if (old self).is_valid() { not @has(key) }
-  tested claim every other: K { other == key or @keeps_key(other, old self) }
+  claim identical(result, (old self).get(key))
+  claim if (old self).is_valid() { not @has(key) }
+  claim every other: K { other == key or @keeps_key(other, old self) }
 
   @vacate(try @slot_of(key)).value
 }
@@ -167,10 +167,10 @@ pub fn Table.level_at(self, handle: Handle<V>) -> Level? {
 
 // Removes a handle's entry and returns it, or returns none if it had been removed already.
 pub inline fn Table.remove_at(edit self, handle: Handle<V>) -> ignorable Entry<K, V>? {
-  tested claim (result is none) == ((old self).at(handle) is none)
-  tested claim if result is not none { @has_expired(handle) }
-  tested claim every other: Handle<V> { other == handle or @keeps_in_place(other, old self) }
-  tested claim every other: K {
+  claim (result is none) == ((old self).at(handle) is none)
+  claim if result is not none { @has_expired(handle) }
+  claim every other: Handle<V> { other == handle or @keeps_in_place(other, old self) }
+  claim every other: K {
     (old self).key_at(handle) == other or @keeps_key(other, old self)
   }
 
@@ -178,7 +178,7 @@ pub inline fn Table.remove_at(edit self, handle: Handle<V>) -> ignorable Entry<K
 }
 
 pub inline fn Table.tiny_ref_of(self, key: K) -> TinyRef? {
-  tested claim if @is_valid() { (result is not none) == @has(key) }
+  claim if @is_valid() { (result is not none) == @has(key) }
 
   // A reference is usually asked for as soon as its key is put, and then it needs no search.
   slot = if @slots.holds(@latest_slot, key) { @latest_slot } else { try @slot_of(key) }
@@ -203,7 +203,7 @@ pub fn Table.each<K, V, E>(self, visit: fn(Handle<V>, K, V) fails E) fails E {
 
 // Removes the entries for which `keep` returns false. The others stay where they are.
 pub fn Table.retain(edit self, keep: fn(K, V) -> Bool) {
-  tested claim every handle: Handle<V> { @keeps_in_place(handle, old self) or @has_expired(handle) }
+  claim every handle: Handle<V> { @keeps_in_place(handle, old self) or @has_expired(handle) }
 
   for slot in 0..@slots.count() {
     is_unwanted = @slots.entry(slot) is some(entry) and not keep(entry.key, entry.value)
@@ -214,8 +214,8 @@ pub fn Table.retain(edit self, keep: fn(K, V) -> Bool) {
 inline fn Table.slot_of(self, key: K) -> Int? { @search(key, hashing.hash_of(key, @hasher)) }
 
 inline fn Table.search(self, key: K, hash: u64) -> Int? {
-  tested claim if result is some(slot) { @slots.holds(slot, key) }
-  tested claim if @is_valid() and hash == hashing.hash_of(key, @hasher) {
+  claim if result is some(slot) { @slots.holds(slot, key) }
+  claim if @is_valid() and hash == hashing.hash_of(key, @hasher) {
     every slot in 0..@slots.count() {
       if @slots.holds(slot, key) { result == slot }
     }
@@ -232,7 +232,7 @@ inline fn Table.prefetch_home(self, hash: u64) {
 inline fn Table.uses_overflow(self) -> Bool { @occupancy.overflow.used != 0 }
 
 inline fn Table.vacate(edit self, slot: Int) -> Entry<K, V> {
-  tested claim if (old self).is_valid() { @is_valid() }
+  claim if (old self).is_valid() { @is_valid() }
 
   entry = @slots.vacate(slot)
   edit figures = @occupancy.of(@layout.level_of(slot))

@@ -23,8 +23,9 @@ pub table Packing | keys_per_front_bucket: Int {
   fill_once       | 68
 }
 
-pub type Layout { front_buckets: Size, back_pairs: Size }
-  where 1 <= back_pairs <= front_buckets <= 1 << 51
+type BucketCount = Int where 1 <= it <= 1 << 51
+
+pub type Layout { front_buckets: BucketCount, back_pairs: BucketCount }
 
 // A slot's number. It isn't a Size, since a layout has more slots than its capacity.
 pub type Slot = Int where 0 <= it < 1 << 58
@@ -80,19 +81,19 @@ pub fn Layout.level_of(self, slot: Int) -> Level {
 }
 
 pub inline fn Layout.route(self, hash: u64) -> Route {
-  tested claim every slot: Int {
+  claim every slot: Int {
     if result.has_in_front(slot) { @level_of(slot) == :front }
   }
 
-  tested claim every slot: Int {
+  claim every slot: Int {
     if result.has_in_first_back(slot) or result.has_in_second_back(slot) {
       @level_of(slot) == :back
     }
   }
 
-  tested claim @level_of(result.overflow) == :overflow
-    and result.overflow + overflow_size == @slot_count()
-  tested claim result.first_back + back_size <= result.second_back
+  claim @level_of(result.overflow) == :overflow and result.overflow + overflow_size == @slot_count()
+  claim result.first_back + back_size <= result.second_back
+  claim result.second_back + back_size <= result.overflow
 
   // The hash is mixed again so that the keys of one front bucket spill all over the back.
   back_hash = hash *% splitmix.increment
@@ -115,8 +116,8 @@ pub fn Layout.second_back_start(self) -> Int { @back_start() + @back_pairs * bac
 pub fn Layout.overflow_start(self) -> Int { @back_start() + @slots_in(:back) }
 
 // Chooses one of `count` buckets by a hash's high bits. It needs no division and no power of two.
-inline fn pick(hash: u64, count: Size) -> Int {
-  claim if count > 0 { 0 <= result < count }
+fn pick(hash: u64, count: BucketCount) -> Int {
+  claim 0 <= result < count
 
   Int(hash.mul_high(u64(count)))
 }

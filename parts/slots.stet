@@ -43,17 +43,15 @@ pub type Slots<K: Owned, V: Owned> {
   counter: u32,
   counter_end: u32,
 }
-  tested claim @number_mask == (u64(1) << @number_bits) - 1 and @cells.size <= @number_mask
-  tested claim @last_serial == u64.max_value() >> @number_bits and @counter_end <= @last_serial
-  tested claim every cell in @cells {
+  claim @number_mask == (u64(1) << @number_bits) - 1 and @cells.size <= @number_mask
+  claim @last_serial == u64.max_value() >> @number_bits and @counter_end <= @last_serial
+  claim every cell in @cells {
     cell.serial() <= if @counter < @counter_end { u64(@counter) } else { @last_serial }
   }
 
 pub fn Slots.new(count: Size) -> Slots<K, V> {
-  tested claim result.count() == count
-  tested claim every slot in 0..count {
-    result.entry(slot) is none and not result.is_worn_out(slot)
-  }
+  claim result.count() == count
+  claim every slot in 0..count { result.entry(slot) is none and not result.is_worn_out(slot) }
 
   number_bits = max(8, u64(count).bit_width())
   last_serial = u64.max_value() >> number_bits
@@ -74,20 +72,34 @@ pub fn Slots.count(self) -> Size { @cells.size }
 // Starts to fetch a slot that may be read soon.
 pub inline fn Slots.prefetch(self, slot: Int) { @cells.prefetch(slot) }
 
-pub fn Slots.entry(self, slot: Int) -> read Entry<K, V>? { try @cells[slot].entry }
+pub fn Slots.entry(self, slot: Int) -> read Entry<K, V>? {
+  require 0 <= slot < @count()
 
-pub fn Slots.value(self, slot: Int) -> edit V? { (try @cells[slot].entry).value }
+  try @cells[slot].entry
+}
+
+pub fn Slots.value(self, slot: Int) -> edit V? {
+  require 0 <= slot < @count()
+
+  (try @cells[slot].entry).value
+}
 
 pub inline fn Slots.holds<K: Owned + Equal, V>(self, slot: Int, key: K) -> Bool {
+  require 0 <= slot < @count()
+
   @cells[slot].entry is some(entry) and entry.key == key
 }
 
-pub inline fn Slots.handle(self, slot: Int) -> Handle<V> { @handle_for(slot, @serial(slot)) }
+pub inline fn Slots.handle(self, slot: Int) -> Handle<V> {
+  require 0 <= slot < @count()
+
+  @handle_for(slot, @serial(slot))
+}
 
 // Returns the slot of a handle's entry, or none if the entry has been removed.
 pub inline fn Slots.locate(self, handle: Handle<V>) -> Int? {
-  tested claim if @has_expired(handle) { result is none }
-  tested claim every slot in 0..@count() {
+  claim if @has_expired(handle) { result is none }
+  claim every slot in 0..@count() {
     (result == slot) == (@handle(slot) == handle and @entry(slot) is not none)
   }
 
@@ -102,8 +114,8 @@ pub inline fn Slots.locate(self, handle: Handle<V>) -> Int? {
 // Puts an entry in a vacant slot, and returns its handle.
 pub inline fn Slots.fill(edit self, slot: Int, take entry: Entry<K, V>) -> ignorable Handle<V> {
   proved require 0 <= slot < @count() and @entry(slot) is none and not @is_worn_out(slot)
-  tested claim result == @handle(slot)
-  tested claim @keeps_expired(old self)
+  claim result == @handle(slot)
+  claim @keeps_expired(old self)
 
   @cells[slot].entry = entry
   if @is_counting() {
@@ -124,8 +136,9 @@ pub fn Slots.set_value(edit self, slot: Int, take value: V) {
 }
 
 pub inline fn Slots.vacate(edit self, slot: Int) -> Entry<K, V> {
-  tested claim @has_expired((old self).handle(slot))
-  tested claim @keeps_expired(old self)
+  require 0 <= slot < @count()
+  claim @has_expired((old self).handle(slot))
+  claim @keeps_expired(old self)
 
   @cells[slot].entry.take() else panic("only a slot with an entry is vacated")
 }
@@ -140,6 +153,8 @@ inline fn Slots.is_counting(self) -> Bool { @counter < @counter_end }
 
 // While the counter runs, a serial is all in its low piece.
 inline fn Slots.serial(self, slot: Int) -> Serial {
+  require 0 <= slot < @count()
+
   if @is_counting() { return u64(@cells[slot].low) }
   hint.cold_path()
   @cells[slot].serial()

@@ -30,12 +30,13 @@ pub inline fn search(
   uses_overflow: Bool,
   is_match: fn(Int) -> Bool,
 ) -> Int? {
+  require tags.size == layout.slot_count()
   spec route = layout.route(hash)
-  tested claim if result is some(slot) {
+  claim if result is some(slot) {
     route.has(slot) and tags[slot] == tag_of(hash) and is_match(slot)
   }
 
-  tested claim if result is none {
+  claim if result is none {
     every slot in 0..tags.size {
       if route.has(slot) and tags[slot] == tag_of(hash) and is_match(slot) {
         route.has_in_overflow(slot) and not uses_overflow
@@ -57,14 +58,17 @@ pub inline fn search(
 }
 
 fn search_further(tags: [Tag], layout: Layout, hash: u64, is_match: fn(Int) -> Bool) -> Int? {
+  require tags.size == layout.slot_count()
+  claim if result is some(slot) { 0 <= slot < tags.size }
+
   hint.no_inline()
   search_route(tags, layout.route(hash), tag_of(hash), is_match)
 }
 
 // The plain search, which tries every slot on the route that has this tag.
 inline fn search_route(tags: [Tag], route: Route, tag: Tag, is_match: fn(Int) -> Bool) -> Int? {
-  tested claim if result is some(slot) { route.has(slot) and tags[slot] == tag and is_match(slot) }
-  tested claim if result is none {
+  claim if result is some(slot) { route.has(slot) and tags[slot] == tag and is_match(slot) }
+  claim if result is none {
     every slot in 0..tags.size {
       if route.has(slot) and tags[slot] == tag { not is_match(slot) }
     }
@@ -83,20 +87,20 @@ pub inline fn vacancy(tags: [Tag], route: Route, home: Home) -> Int? {
   spec back_is_full =
     is_full(tags, route.first_back, back_size) and is_full(tags, route.second_back, back_size)
 
-  tested claim if result is some(slot) {
+  claim if result is some(slot) {
     route.has(slot) and tags[slot] == vacant
   } else {
     front_is_full and back_is_full and is_full(tags, route.overflow, overflow_size)
   }
 
-  tested claim if result is some(slot) and not route.has_in_front(slot) {
+  claim if result is some(slot) and not route.has_in_front(slot) {
     front_is_full
       and (route.has_in_first_back(slot) or route.has_in_second_back(slot) or back_is_full)
   }
 
   spec first_room = room_in(tags, route.first_back)
   spec second_room = room_in(tags, route.second_back)
-  tested claim if result is some(slot) and front_is_full and not back_is_full {
+  claim if result is some(slot) and front_is_full and not back_is_full {
     if second_room > first_room {
       route.has_in_second_back(slot)
     } else {
@@ -136,14 +140,14 @@ pub inline fn each_used<E>(tags: [Tag], visit: fn(Int) fails E) fails E {
 
 // Returns the first bit that's set at or after `start`, going round to bit 0 after bit 63.
 inline fn first_set_bit_from(mask: u64, start: Home) -> Int {
-  tested claim if mask != 0 { 0 <= result < 64 and has_bit(mask, result) }
+  claim if mask != 0 { 0 <= result < 64 and has_bit(mask, result) }
 
   (masks.first_set_bit(mask.rotate_right(start)) + start) & 63
 }
 
 inline fn first_match(start: Int, candidates: u64, is_match: fn(Int) -> Bool) -> Int? {
-  tested claim if result is some(slot) { has_bit(candidates, slot - start) and is_match(slot) }
-  tested claim if result is none {
+  claim if result is some(slot) { has_bit(candidates, slot - start) and is_match(slot) }
+  claim if result is none {
     every slot in start..start + 64 {
       if has_bit(candidates, slot - start) { not is_match(slot) }
     }
@@ -168,9 +172,8 @@ inline fn first_match(start: Int, candidates: u64, is_match: fn(Int) -> Bool) ->
 
 // Returns a bit for each slot of a front bucket or of the overflow area, set if it has this tag.
 inline fn large_mask(tags: [Tag], start: Int, tag: Tag) -> u64 {
-  tested claim every slot in start..start + 64 {
-    has_bit(result, slot - start) == (tags[slot] == tag)
-  }
+  require 0 <= start and start + front_size <= tags.size
+  claim every slot in start..start + 64 { has_bit(result, slot - start) == (tags[slot] == tag) }
 
   simd512.enable()
   bucket = tags[start..start + front_size]
@@ -179,11 +182,10 @@ inline fn large_mask(tags: [Tag], start: Int, tag: Tag) -> u64 {
 
 // The same for a back bucket.
 inline fn small_mask(tags: [Tag], start: Int, tag: Tag) -> u64 {
-  tested claim result < 1 << 16
-  tested claim result.count_ones() == tags[start..start + 16].count(each => each == tag)
-  tested claim every slot in start..start + 16 {
-    has_bit(result, slot - start) == (tags[slot] == tag)
-  }
+  require 0 <= start and start + back_size <= tags.size
+  claim result < 1 << 16
+  claim result.count_ones() == tags[start..start + 16].count(each => each == tag)
+  claim every slot in start..start + 16 { has_bit(result, slot - start) == (tags[slot] == tag) }
 
   bucket = tags[start..start + back_size]
   masks.bitmask_x16(lane => bucket[lane] == tag)
@@ -191,6 +193,8 @@ inline fn small_mask(tags: [Tag], start: Int, tag: Tag) -> u64 {
 
 // Whether either of the route's back buckets has this tag.
 inline fn is_in_back(tags: [Tag], route: Route, tag: Tag) -> Bool {
+  require route.first_back + back_size <= tags.size, route.second_back + back_size <= tags.size
+
   first = tags[route.first_back..route.first_back + back_size]
   second = tags[route.second_back..route.second_back + back_size]
   masks.bitmask_x16(lane => (first[lane] == tag) | (second[lane] == tag)) != 0

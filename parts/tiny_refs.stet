@@ -14,7 +14,7 @@ const unused_byte = overflow_byte + overflow_size
 // Buckets start at multiples of their size, so a slot has the same byte on every route that has it.
 pub inline fn encode(layout: Layout, slot: Int) -> TinyRef {
   require 0 <= slot < layout.slot_count()
-  tested claim every hash: u64 {
+  claim every hash: u64 {
     if layout.route(hash).has(slot) { decode(layout.route(hash), result) == slot }
   }
 
