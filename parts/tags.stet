@@ -1,5 +1,5 @@
 // Searches a key's route without reading the entries. Each slot has a tag, which says that it's
-// vacant or retired, or else is 16 bits of its key's hash. A bucket's tags are compared all at
+// vacant or retired, or else is 15 bits of its key's hash. A bucket's tags are compared all at
 // once.
 //
 // With 8 bits, one search in four would read a wrong entry from a full front bucket, and each such
@@ -14,8 +14,9 @@ pub type Tag = u16
 pub const vacant: Tag = 0
 pub const retired: Tag = 1
 
-// A tag takes the hash's low bits, since the high ones choose the front bucket.
-pub fn tag_of(hash: u64) -> Tag { max(u16.wrap(hash), retired + 1) }
+// A tag takes the hash's low bits, since the high ones choose the front bucket. One bit is
+// always set, so that it's neither vacant nor retired.
+pub fn tag_of(hash: u64) -> Tag { u16.wrap(hash) | 2 }
 
 // Returns a slot on the hash's route that has its tag, and that `is_match` accepts. It may leave
 // out the overflow area unless `uses_overflow` is true.
