@@ -81,13 +81,18 @@ pub fn Table.new(capacity: Size, seed: u64, packing: Packing = :turnover) -> Tab
 // Stores a value under a key, and returns the entry's handle. If the key is there already, only its
 // value is replaced, so it keeps its handle. A failure changes nothing.
 pub inline fn Table.put(edit self, take key: K, take value: V) -> ignorable Handle<V> fails NoRoom {
-  claim every handle: Handle<V> { @keeps_in_place(handle, old self) }
+  claim if (old self).is_valid() {
+    every handle: Handle<V> { @keeps_in_place(handle, old self) }
+  }
+
   claim if fails { identical(self, old self) }
   claim if succeeds {
     identical(@at(result), some(old value)) and @key_at(result) == old key
   }
 
-  claim every other: K { other == old key or @keeps_key(other, old self) }
+  claim if (old self).is_valid() {
+    every other: K { other == old key or @keeps_key(other, old self) }
+  }
 
   // Only a new key is refused, and only if there's no room for it.
   claim if fails :full { @size == @capacity }
@@ -110,6 +115,7 @@ pub inline fn Table.put(edit self, take key: K, take value: V) -> ignorable Hand
 
   if @size == @capacity { fail :full }
   slot = tags.vacancy(@tags, @layout.route(hash), layout.home_of(hash)) else fail :crowded
+  prove if @is_valid() { @slots.entry(slot) is none and not @has(key) }
   @tags[slot] = tags.tag_of(hash)
   @latest_slot = slot
   @size += 1
@@ -264,9 +270,13 @@ pub spec fn Table.keeps_key(self, key: K, before: Table<K, V>) -> Bool {
   @hasher == before.hasher and @layout == before.layout and @slots.keeps_key(key, before.slots)
 }
 
-// Each slot's tag is right, each entry is on its key's route, and no key is in two slots.
+// Each slot's tag is right, each entry is on its key's route, no key is in two slots, and the
+// overflow area's figure is true.
 pub spec fn Table.is_valid(self) -> Bool {
-  (every slot in 0..@tags.size { @is_valid_slot(slot) }) and @slots.has_distinct_keys()
+  (every slot in 0..@tags.size { @is_valid_slot(slot) })
+    and @slots.has_distinct_keys()
+    and @occupancy.overflow.used
+      == @tags[@layout.overflow_start()..].count(tag => tag > tags.retired)
 }
 
 spec fn Table.is_valid_slot(self, slot: Int) -> Bool {

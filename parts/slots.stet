@@ -111,10 +111,22 @@ pub inline fn Slots.locate(self, handle: Handle<V>) -> Int? {
   }
 }
 
-// Puts an entry in a vacant slot, and returns its handle.
+// Puts an entry in a vacant slot, and returns its handle. It takes the caller's word that the slot
+// is vacant, since reading it would mean waiting for memory.
 pub inline fn Slots.fill(edit self, slot: Int, take entry: Entry<K, V>) -> ignorable Handle<V> {
-  proved require 0 <= slot < @count() and @entry(slot) is none and not @is_worn_out(slot)
-  claim result == @handle(slot)
+  require 0 <= slot < @count(), @has_serials_left(slot)
+  claim result == @handle(slot) and @locate(result) == slot
+  claim identical(@cells[slot].entry, some(old entry))
+  claim every other in 0..@count() {
+    other == slot
+      or (identical(@cells[other], old @cells[other])
+        and @is_worn_out(other) == (old self).is_worn_out(other))
+  }
+
+  claim every handle: Handle<V> {
+    if (old self).locate(handle) is some(other) and other != slot { @locate(handle) == other }
+  }
+
   claim @keeps_expired(old self)
 
   @cells[slot].entry = entry
@@ -146,7 +158,11 @@ pub inline fn Slots.vacate(edit self, slot: Int) -> Entry<K, V> {
 // Whether a slot is vacant and its serials have run out. It mustn't be filled again, since starting
 // over would revive its old handles.
 pub inline fn Slots.is_worn_out(self, slot: Int) -> Bool {
-  not @is_counting() and @cells[slot].serial() == @last_serial and @entry(slot) is none
+  not @has_serials_left(slot) and @entry(slot) is none
+}
+
+inline fn Slots.has_serials_left(self, slot: Int) -> Bool {
+  @is_counting() or @cells[slot].serial() < @last_serial
 }
 
 inline fn Slots.is_counting(self) -> Bool { @counter < @counter_end }
@@ -161,6 +177,8 @@ inline fn Slots.serial(self, slot: Int) -> Serial {
 }
 
 inline fn Slots.handle_for(self, slot: Int, serial: Serial) -> Handle<V> {
+  claim if 0 <= slot < @count() { @slot_in(result) == slot and @serial_in(result) == serial }
+
   Handle { stamp: (serial << @number_bits) | u64(slot) }
 }
 
