@@ -17,5 +17,5 @@
 - A one-byte reference isn't checked as a handle is. If its key is removed and put back, it finds the new entry if that has the same slot, and otherwise nothing.
 - A reference's byte is always below 160. Larger ones find nothing.
 - When a key's two back buckets have equal room, it goes in the first.
-- A slot is retired once it has used up its handles, which takes 2^43 removals in a table of a million entries. It then counts as full, and leaves the occupancy figures.
+- A slot is retired once it has used up its handles, which takes nearly 2^43 removals in a table of a million entries. It then counts as full, and leaves the occupancy figures.
 - A table of capacity 0 is allowed, and refuses every key. Even that one has 160 slots.

@@ -59,6 +59,8 @@ pub Cell is Hashed {
 }
 ```
 
+The hash is keyed by the seed, but it isn't cryptographic. With the same seed and calls, a key gets the same slot on every run, though not in every version of this package.
+
 ## Density
 
 | `packing` | For | Slots in use in a large, full table |
@@ -66,19 +68,29 @@ pub Cell is Hashed {
 | `:turnover` (the default) | entries that come and go | 83% |
 | `:fill_once` | entries that are put in and left | 94% |
 
-A slot costs at most 11 bytes beside its key and value, apart from padding.
+A slot costs at most 10 bytes beside its key and value, apart from padding.
 
 A key has only 160 slots to choose from, so `put` can fail with `:crowded` below capacity. Expect that only if many keys hash alike, if a nearly full `:fill_once` table has heavy turnover, or if you choose what to remove by its level. bench/turnover.stet keeps full tables under four workloads, and with ten million entries none of them even reached the overflow area.
 
 ## Speed
 
-Nanoseconds for each call, on a full table of Int keys and values in random order, with the built-in Map in brackets. These are from bench/speed.stet on one x86-64 server core.
+Nanoseconds for each call, on a full table of Int keys and values in random order, with the built-in Map in brackets. These are from bench/speed.stet on one core of a shared x86-64 server, where times vary by a third or more from run to run.
 
 | Entries | `put` | `get` | a missing key | `remove` | `follow` | `at` |
 |-:|-:|-:|-:|-:|-:|-:|
-| 20,000 | 12 (8) | 7 (4) | 6 (4) | 10 (25) | 2 | 1 |
-| 1 million | 49 (12) | 40 (38) | 8 (15) | 62 (63) | 10 | 7 |
-| 100 million | 142 (62) | 121 (69) | 59 (59) | 135 (121) | 26 | 13 |
+| 20,000 | 17 (11) | 4 (5) | 4 (5) | 7 (38) | 2 | 1 |
+| 1 million | 51 (28) | 40 (65) | 20 (22) | 54 (114) | 20 | 18 |
+| 100 million | 93 (91) | 82 (119) | 79 (90) | 91 (171) | 33 | 27 |
+
+The package is tuned for bench/load.stet, which fills tables with linked records, reads each entry five times, replaces them all and visits them. On that server it takes:
+
+| Tables | Seconds | Bytes for each slot |
+|-|-:|-:|
+| One of 10 million entries, with Int keys | 6.7 | 34 |
+| One of 1 million, with Text keys of 10 to 40 bytes | 2.4 | 58, and the key's text |
+| 500 of 20,000, with Int keys | 0.6 | 34 |
+
+Searches use AVX-512 where the processor has it. With only AVX2, that load takes about a sixth longer.
 
 ## What's proved
 
@@ -89,6 +101,6 @@ Nanoseconds for each call, on a full table of Int keys and values in random orde
 - A key's one-byte reference finds its value, and no byte finds another key's.
 - `put` refuses only a new key, and only if `size` has reached the capacity or all of that key's slots are full. A refusal changes nothing.
 
-The proofs are checked for Int keys and values, and those on `put` and `remove` themselves for Text keys too. They're about calls that return: indexes, sums and `size <= capacity` are checked at run time where the compiler couldn't prove them.
+Most of these are about a table whose parts agree with each other, and it's proved that `new` makes one and that every change keeps it so. The proofs are checked for Int keys and values, and those on `put` and `remove` themselves for Text keys too. They're about calls that return: indexes, sums and `size <= capacity` are checked at run time where the compiler couldn't prove them.
 
 Tests also compare the table with a plain model. These are only tested: `size` and the occupancy figures; changing a value in place; `each`, `handle_by`, what `remove_at` returns and which entries `retain` picks; and how evenly keys spread, and so how rare `:crowded` is.

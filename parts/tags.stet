@@ -14,8 +14,8 @@ pub type Tag = u16
 pub const vacant: Tag = 0
 pub const retired: Tag = 1
 
-// A tag takes the hash's low bits, since the high ones choose the front bucket. One bit is
-// always set, so that it's neither vacant nor retired.
+// A tag takes the hash's low bits, since the high ones choose the front bucket. One bit is always
+// set, so that it's neither vacant nor retired.
 pub fn tag_of(hash: u64) -> Tag { u16.wrap(hash) | 2 }
 
 // Returns a slot on the hash's route that has its tag, and that `is_match` accepts. It may leave
@@ -176,7 +176,7 @@ inline fn large_mask(tags: [Tag], start: Int, tag: Tag) -> u64 {
   require 0 <= start and start + front_size <= tags.size
   claim every slot in start..start + 64 { has_bit(result, slot - start) == (tags[slot] == tag) }
 
-  simd512.enable()
+  simd512.enable()  // This gives each function that it's inlined in a version for AVX-512.
   bucket = tags[start..start + front_size]
   masks.bitmask_x64(lane => bucket[lane] == tag)
 }
