@@ -1,6 +1,5 @@
 // How keys are hashed. A key only lists its parts, and the Hasher does the mixing, so keys that
 // follow a pattern spread as well as random ones.
-import hint
 import splitmix
 import type_parts { Array }
 
@@ -47,7 +46,6 @@ pub inline fn Hasher.add_bytes(self, bytes: [u8]) -> Hasher {
 fn Secret.mix_short_or_long(self, start: u64, bytes: [u8]) -> u64 {
   require bytes.size < 8 or bytes.size > block_size
 
-  hint.no_inline()
   if bytes.size < 8 {
     return @mix(start, [bytes.load_le64_padded(), 0, 0, 0, 0, 0], bytes.size)
   }

@@ -8,7 +8,6 @@
 // At first the serials come from one counter for the whole row, so filling a slot doesn't have to
 // wait to read it. That would wear all the slots out together, so the counter stops early on. From
 // then on each slot counts for itself.
-import hint
 
 // Refers to an entry whose value is a V, in eight bytes. Use it only with the table that it came
 // from, or a later copy of that table. In any other, it may find an unrelated entry.
@@ -136,7 +135,6 @@ pub inline fn Slots.fill(edit self, slot: Int, take entry: Entry<K, V>) -> ignor
     return @handle_for(slot, @counter)
   }
 
-  hint.cold_path()
   serial = @cells[slot].serial() + 1
   @cells[slot].set_serial(serial)
   @handle_for(slot, serial)
@@ -172,7 +170,6 @@ inline fn Slots.serial(self, slot: Int) -> Serial {
   require 0 <= slot < @count()
 
   if @is_counting() { return u64(@cells[slot].low) }
-  hint.cold_path()
   @cells[slot].serial()
 }
 

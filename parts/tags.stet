@@ -4,7 +4,6 @@
 //
 // With 8 bits, one search in four would read a wrong entry from a full front bucket, and each such
 // read is a cache miss.
-import hint
 import masks
 import cpu/simd512
 import ./layout { Home, Layout, Route, back_size, front_size, overflow_size }
@@ -54,7 +53,6 @@ pub inline fn search(
     return none
   }
 
-  hint.cold_path()
   search_further(tags, layout, hash, is_match)
 }
 
@@ -62,7 +60,6 @@ fn search_further(tags: [Tag], layout: Layout, hash: u64, is_match: fn(Int) -> B
   require tags.size == layout.slot_count()
   claim if result is some(slot) { 0 <= slot < tags.size }
 
-  hint.no_inline()
   search_route(tags, layout.route(hash), tag_of(hash), is_match)
 }
 
