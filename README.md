@@ -90,8 +90,6 @@ The package is tuned for bench/load.stet, which fills tables with linked records
 | One of 1 million, with Text keys of 10 to 40 bytes | 2.4 | 58, and the key's text |
 | 500 of 20,000, with Int keys | 0.6 | 34 |
 
-Searches use AVX-512 where the processor has it. With only AVX2, that load takes about a sixth longer.
-
 ## What's proved
 
 - An entry keeps its slot and its handle until it's removed.

@@ -5,7 +5,6 @@
 // With 8 bits, one search in four would read a wrong entry from a full front bucket, and each such
 // read is a cache miss.
 import masks
-import cpu/simd512
 import ./layout { Home, Layout, Route, back_size, front_size, overflow_size }
 
 pub type Tag = u16
@@ -173,7 +172,6 @@ inline fn large_mask(tags: [Tag], start: Int, tag: Tag) -> u64 {
   require 0 <= start and start + front_size <= tags.size
   claim every slot in start..start + 64 { has_bit(result, slot - start) == (tags[slot] == tag) }
 
-  simd512.enable()  // This gives each function that it's inlined in a version for AVX-512.
   bucket = tags[start..start + front_size]
   masks.bitmask_x64(lane => bucket[lane] == tag)
 }
