@@ -18,17 +18,19 @@ pub inline fn encode(layout: Layout, slot: Int) -> TinyRef {
     if layout.route(hash).has(slot) { decode(layout.route(hash), result) == slot }
   }
 
-  byte = if slot < layout.back_start() {
-    slot % front_size
-  } else if slot < layout.second_back_start() {
-    first_back_byte + slot % back_size
-  } else if slot < layout.overflow_start() {
-    second_back_byte + slot % back_size
-  } else {
-    overflow_byte + (slot - layout.overflow_start())
+  if slot < layout.back_start() { return TinyRef { byte: u8(slot & (front_size - 1)) } }
+  encode_spilled(layout, slot)
+}
+
+fn encode_spilled(layout: Layout, slot: Int) -> TinyRef {
+  require layout.back_start() <= slot < layout.slot_count()
+
+  if slot >= layout.overflow_start() {
+    return TinyRef { byte: u8(overflow_byte + (slot - layout.overflow_start())) }
   }
 
-  TinyRef { byte: u8(byte) }
+  start = if slot < layout.second_back_start() { first_back_byte } else { second_back_byte }
+  TinyRef { byte: u8(start + (slot & (back_size - 1))) }
 }
 
 pub inline fn decode(route: Route, tiny_ref: TinyRef) -> Int? {
