@@ -78,17 +78,17 @@ Nanoseconds for each call, on a full table of Int keys and values in random orde
 
 | Entries | `put` | `get` | a missing key | `remove` | `follow` | `at` |
 |-:|-:|-:|-:|-:|-:|-:|
-| 20,000 | 17 (11) | 4 (5) | 4 (5) | 7 (38) | 2 | 1 |
-| 1 million | 51 (28) | 40 (65) | 20 (22) | 54 (114) | 20 | 18 |
-| 100 million | 93 (91) | 82 (119) | 79 (90) | 91 (171) | 33 | 27 |
+| 20,000 | 10 (10) | 4 (4) | 4 (4) | 7 (24) | 2 | 1 |
+| 1 million | 28 (18) | 31 (50) | 7 (21) | 42 (79) | 19 | 9 |
+| 100 million | 80 (68) | 59 (82) | 50 (66) | 81 (142) | 31 | 13 |
 
 The package is tuned for bench/load.stet, which fills tables with linked records, reads each entry five times, replaces them all and visits them. On that server it takes:
 
 | Tables | Seconds | Bytes for each slot |
 |-|-:|-:|
-| One of 10 million entries, with Int keys | 6.7 | 34 |
-| One of 1 million, with Text keys of 10 to 40 bytes | 2.4 | 58, and the key's text |
-| 500 of 20,000, with Int keys | 0.6 | 34 |
+| One of 10 million entries, with Int keys | 5.5 | 34 |
+| One of 1 million, with Text keys of 10 to 40 bytes | 1.7 | 58, and the key's text |
+| 500 of 20,000, with Int keys | 0.5 | 34 |
 
 ## What's proved
 
