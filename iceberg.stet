@@ -38,11 +38,11 @@ pub type Table<K: Hashed + Equal + Owned, V: Owned> {
     0 <= latest_slot < tags.size,
     tags.size == layout.slot_count(),
     slots.count() == tags.size
-  // No expired handle is revived, and the table stays valid. The exceptions only lend a value.
+  // All code has to keep this, including any that edits a value in place.
+  claim @is_valid()
+
+  // No expired handle is revived. The exceptions only lend a value.
   claim every pub method except [get, at, follow] { @slots.keeps_expired(old @slots) }
-  claim every pub method except [get, at, follow] {
-    if (old self).is_valid() { @is_valid() }
-  }
 
 // Why a new key wasn't stored. `full` means that the table is at its capacity. `crowded` means that
 // it isn't, but that every slot which this key may use is taken.
@@ -61,7 +61,7 @@ NoRoom is Shown {
 // knows the seed can choose keys that crowd others out, so pass `Random.bytes(8).load_le64(0)`
 // unless you need the same slots on every run.
 pub fn Table.new(capacity: Size, seed: u64, packing: Packing = :turnover) -> Table<K, V> {
-  claim result.is_valid() and result.size == 0 and result.capacity == capacity
+  claim result.size == 0 and result.capacity == capacity
   claim every key: K { result.get(key) is none }
 
   buckets = Layout(capacity, packing)
@@ -81,28 +81,23 @@ pub fn Table.new(capacity: Size, seed: u64, packing: Packing = :turnover) -> Tab
 // Stores a value under a key, and returns the entry's handle. If the key is there already, only its
 // value is replaced, so it keeps its handle. A failure changes nothing.
 pub inline fn Table.put(edit self, take key: K, take value: V) -> ignorable Handle<V> fails NoRoom {
-  claim if (old self).is_valid() {
-    every handle: Handle<V> { @keeps_in_place(handle, old self) }
-  }
-
+  claim every handle: Handle<V> { @keeps_in_place(handle, old self) }
   claim if fails { identical(self, old self) }
   claim if succeeds {
     identical(@at(result), some(old value)) and @key_at(result) == old key
   }
 
-  claim if (old self).is_valid() {
-    every other: K { other == old key or @keeps_key(other, old self) }
-  }
+  claim every other: K { other == old key or @keeps_key(other, old self) }
 
   // Only a new key is refused, and only if there's no room for it.
   claim if fails :full { @size == @capacity }
-  claim if fails and @is_valid() { not @has(old key) }
-  claim if fails :crowded and @is_valid() {
+  claim if fails { not @has(old key) }
+  claim if fails :crowded {
     every level: Level { @is_full_for(old key, level) }
   }
 
   // A new key only goes past a level if its buckets there are full.
-  claim if succeeds and (old self).is_valid() and (old self).at(result) is none {
+  claim if succeeds and (old self).at(result) is none {
     (@level_at(result) == :front or (old self).is_full_for(old key, :front))
       and (@level_at(result) != :overflow or (old self).is_full_for(old key, :back))
   }
@@ -115,7 +110,7 @@ pub inline fn Table.put(edit self, take key: K, take value: V) -> ignorable Hand
 
   if @size == @capacity { fail :full }
   slot = tags.vacancy(@tags, @layout.route(hash), layout.home_of(hash)) else fail :crowded
-  prove if @is_valid() { @slots.entry(slot) is none and not @has(key) }
+  prove @slots.entry(slot) is none and not @has(key)
   @tags[slot] = tags.tag_of(hash)
   @latest_slot = slot
   @size += 1
@@ -140,7 +135,7 @@ pub inline fn Table.remove(edit self, key: K) -> ignorable V? {
   }
 
   claim identical(result, (old self).get(key))
-  claim if (old self).is_valid() { not @has(key) }
+  claim not @has(key)
   claim every other: K { other == key or @keeps_key(other, old self) }
 
   @vacate(try @slot_of(key)).value
@@ -184,7 +179,7 @@ pub inline fn Table.remove_at(edit self, handle: Handle<V>) -> ignorable Entry<K
 }
 
 pub inline fn Table.tiny_ref_of(self, key: K) -> TinyRef? {
-  claim if @is_valid() { (result is not none) == @has(key) }
+  claim (result is not none) == @has(key)
 
   // A reference is usually asked for as soon as its key is put, and then it needs no search.
   slot = if @slots.holds(@latest_slot, key) { @latest_slot } else { try @slot_of(key) }
@@ -212,6 +207,9 @@ pub fn Table.retain(edit self, keep: fn(K, V) -> Bool) {
   claim every handle: Handle<V> { @keeps_in_place(handle, old self) or @has_expired(handle) }
 
   for slot in 0..@slots.count() {
+    invariant @is_valid() and @slots.keeps_expired(old @slots)
+    invariant every handle: Handle<V> { @keeps_in_place(handle, old self) or @has_expired(handle) }
+
     is_unwanted = @slots.entry(slot) is some(entry) and not keep(entry.key, entry.value)
     if is_unwanted { _ = @vacate(slot) }
   }
@@ -221,7 +219,7 @@ inline fn Table.slot_of(self, key: K) -> Int? { @search(key, hashing.hash_of(key
 
 inline fn Table.search(self, key: K, hash: u64) -> Int? {
   claim if result is some(slot) { @slots.holds(slot, key) }
-  claim if @is_valid() and hash == hashing.hash_of(key, @hasher) {
+  claim if hash == hashing.hash_of(key, @hasher) {
     every slot in 0..@slots.count() {
       if @slots.holds(slot, key) { result == slot }
     }
@@ -238,7 +236,17 @@ inline fn Table.prefetch_home(self, hash: u64) {
 inline fn Table.uses_overflow(self) -> Bool { @occupancy.overflow.used != 0 }
 
 inline fn Table.vacate(edit self, slot: Int) -> Entry<K, V> {
-  claim if (old self).is_valid() { @is_valid() }
+  require 0 <= slot < @slots.count()
+  claim @slots.keeps_expired(old @slots)
+  claim every handle: Handle<V> {
+    if (old @slots).locate(handle) == slot {
+      @has_expired(handle)
+    } else {
+      @keeps_in_place(handle, old self)
+    }
+  }
+
+  claim every key: K { (old @slots).holds(slot, key) or @keeps_key(key, old self) }
 
   entry = @slots.vacate(slot)
   edit figures = @occupancy.of(@layout.level_of(slot))

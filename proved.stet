@@ -25,7 +25,7 @@ pub fn remove_and_carry_on(edit map: Table<Int, Int>, key: Int, changes: [Change
 
 // A key's own reference finds its value.
 pub fn reference_is_followed(map: Table<Int, Int>, key: Int) -> Bool {
-  claim if map.is_valid() { result }
+  claim result
 
   tiny_ref = map.tiny_ref_of(key) else return not map.has(key)
   map.follow(key, tiny_ref) == map.get(key)
@@ -33,7 +33,7 @@ pub fn reference_is_followed(map: Table<Int, Int>, key: Int) -> Bool {
 
 // Whatever byte it's given, `follow` never finds another key's value.
 pub fn reference_and_key_agree(map: Table<Int, Int>, key: Int, tiny_ref: TinyRef) -> Bool {
-  claim if map.is_valid() { result }
+  claim result
 
   value = map.follow(key, tiny_ref) else return true
   map.get(key) == value
@@ -41,7 +41,7 @@ pub fn reference_and_key_agree(map: Table<Int, Int>, key: Int, tiny_ref: TinyRef
 
 // A key finds what was put under it, and the handle that `put` returned.
 pub fn put_is_found(edit map: Table<Int, Int>, key: Int, value: Int) -> Bool {
-  claim if succeeds and (old map).is_valid() { result }
+  claim if succeeds { result }
 
   handle = map.put(key, value)
   map.handle_of(key) == handle and map.get(key) == value
@@ -54,7 +54,7 @@ pub fn reads_the_same(
   key: Int,
   tiny_ref: TinyRef,
 ) -> Bool {
-  claim if before.is_valid() and after.is_valid() and after.keeps_key(key, before) { result }
+  claim if after.keeps_key(key, before) { result }
 
   after.get(key) == before.get(key) and after.follow(key, tiny_ref) == before.follow(key, tiny_ref)
 }

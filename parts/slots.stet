@@ -116,12 +116,7 @@ pub inline fn Slots.fill(edit self, slot: Int, take entry: Entry<K, V>) -> ignor
   require 0 <= slot < @count(), @has_serials_left(slot)
   claim result == @handle(slot) and @locate(result) == slot
   claim identical(@cells[slot].entry, some(old entry))
-  claim every other in 0..@count() {
-    other == slot
-      or (identical(@cells[other], old @cells[other])
-        and @is_worn_out(other) == (old self).is_worn_out(other))
-  }
-
+  claim @keeps_others(slot, old self)
   claim every handle: Handle<V> {
     if (old self).locate(handle) is some(other) and other != slot { @locate(handle) == other }
   }
@@ -147,7 +142,13 @@ pub fn Slots.set_value(edit self, slot: Int, take value: V) {
 
 pub inline fn Slots.vacate(edit self, slot: Int) -> Entry<K, V> {
   require 0 <= slot < @count()
+  claim @entry(slot) is none and identical(some(result), old @cells[slot].entry)
+  claim @keeps_others(slot, old self)
   claim @has_expired((old self).handle(slot))
+  claim every handle: Handle<V> {
+    if (old self).locate(handle) is some(other) and other != slot { @locate(handle) == other }
+  }
+
   claim @keeps_expired(old self)
 
   @cells[slot].entry.take() else panic("only a slot with an entry is vacated")
@@ -197,6 +198,15 @@ pub spec fn Slots.has_expired(self, handle: Handle<V>) -> Bool {
 pub spec fn Slots.keeps_expired(self, before: Slots<K, V>) -> Bool {
   every handle: Handle<V> {
     if before.has_expired(handle) { @has_expired(handle) }
+  }
+}
+
+// Every slot but this one is as it was.
+spec fn Slots.keeps_others(self, slot: Int, before: Slots<K, V>) -> Bool {
+  @count() == before.count() and every other in 0..@count() {
+    other == slot
+      or (identical(@cells[other], before.cells[other])
+        and @is_worn_out(other) == before.is_worn_out(other))
   }
 }
 
