@@ -22,6 +22,7 @@ pub fn with_record_keys(edit map: Table<Cell, Int>, key: Cell) { use_every_law(e
 // Only the types matter here. Each law is proved for all of its arguments.
 fn use_every_law<K: TableKey>(edit map: Table<K, Int>, key: K) {
   tiny_ref = TinyRef { byte: 0 }
+  write_in_place(edit map, :get(key), 0)
   remove_and_carry_on(edit map, key, [])
   _ = reference_is_followed(map, key)
   _ = reference_and_key_agree(map, key, tiny_ref)
@@ -29,7 +30,53 @@ fn use_every_law<K: TableKey>(edit map: Table<K, Int>, key: K) {
   _ = reads_the_same(map, map, key, tiny_ref)
 }
 
-pub type Change<K: Owned> = put(K, Int) | remove(K) | remove_at(Handle<Int>) | keep_above(Int)
+// The three calls that lend a value.
+pub type Lookup<K: Owned> = get(K) | at(Handle<Int>) | follow(K, TinyRef)
+
+// Every way to change a table.
+pub type Change<K: Owned> =
+  | put(K, Int)
+  | write(Lookup<K>, Int)
+  | remove(K)
+  | remove_at(Handle<Int>)
+  | keep_above(Int)
+
+fn apply<K: TableKey>(edit map: Table<K, Int>, change: Change<K>) {
+  match change {
+    :put(key, value) => _ = map.put(key, value) catch _ { return }
+    :write(lookup, value) => write_in_place(edit map, lookup, value)
+    :remove(key) => _ = map.remove(key)
+    :remove_at(handle) => _ = map.remove_at(handle)
+    :keep_above(limit) => map.retain((_, value) => value > limit)
+  }
+}
+
+// Writing to a value that was lent changes the value of that one entry, and nothing else.
+pub fn write_in_place<K: TableKey>(edit map: Table<K, Int>, lookup: Lookup<K>, value: Int) {
+  claim every key: K {
+    if leads_to(old map, lookup, key) { map.get(key) == value } else { map.keeps_key(key, old map) }
+  }
+
+  claim every handle: Handle<Int> {
+    map.keeps_in_place(handle, old map) and map.has_expired(handle) == (old map).has_expired(handle)
+  }
+
+  claim map.size == old map.size and map.occupancy == old map.occupancy
+
+  match lookup {
+    :get(key) => if edit map.get(key) is some(place) { place = value }
+    :at(handle) => if edit map.at(handle) is some(place) { place = value }
+    :follow(key, tiny_ref) => if edit map.follow(key, tiny_ref) is some(place) { place = value }
+  }
+}
+
+spec fn leads_to<K: TableKey>(map: Table<K, Int>, lookup: Lookup<K>, key: K) -> Bool {
+  match lookup {
+    :get(wanted) => wanted == key and map.has(key)
+    :at(handle) => map.handle_of(key) == handle
+    :follow(wanted, tiny_ref) => wanted == key and map.tiny_ref_of(key) == tiny_ref
+  }
+}
 
 // A removed entry's handle is rejected, whatever happens to the table afterward.
 pub fn remove_and_carry_on<K: TableKey>(edit map: Table<K, Int>, key: K, changes: [Change<K>]) {
@@ -42,12 +89,7 @@ pub fn remove_and_carry_on<K: TableKey>(edit map: Table<K, Int>, key: K, changes
   for change in changes {
     invariant map.has_expired(handle)
 
-    match change {
-      :put(other, value) => _ = map.put(other, value) catch _ { continue }
-      :remove(other) => _ = map.remove(other)
-      :remove_at(other) => _ = map.remove_at(other)
-      :keep_above(limit) => map.retain((_, value) => value > limit)
-    }
+    apply(edit map, change)
   }
 }
 
