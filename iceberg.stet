@@ -146,6 +146,17 @@ pub inline fn Table.handle_of(self, key: K) -> Handle<V>? { @slots.handle(try @s
 // Looks a key up by a stand-in that adds the same parts to a Hasher, which saves building the key.
 // `get` copies a Str into a Text, and `handle_by(word, key => key == word)` doesn't.
 pub fn Table.handle_by(self, stand_in: any Hashed, is_key: pure fn(K) -> Bool) -> Handle<V>? {
+  claim if result is some(handle) { @key_at(handle) is some(key) and is_key(key) }
+
+  // It doesn't miss a key that `is_key` accepts, and that has the stand-in's hash.
+  claim if result is none {
+    every handle: Handle<V> {
+      if @key_at(handle) is some(key) and is_key(key) {
+        hashing.hash_of(key, @hasher) != hashing.hash_of(stand_in, @hasher)
+      }
+    }
+  }
+
   hash = hashing.hash_of(stand_in, @hasher)
   @prefetch_home(hash)
   found = tags.search(@tags, @layout, hash, @uses_overflow(), slot => {
@@ -169,7 +180,12 @@ pub fn Table.level_at(self, handle: Handle<V>) -> Level? {
 // Removes a handle's entry and returns it, or returns none if it had been removed already.
 pub inline fn Table.remove_at(edit self, handle: Handle<V>) -> ignorable Entry<K, V>? {
   claim (result is none) == ((old self).at(handle) is none)
-  claim if result is not none { @has_expired(handle) }
+  claim if result is some(entry) {
+    identical((old self).key_at(handle), some(entry.key))
+      and identical((old self).at(handle), some(entry.value))
+  }
+
+  claim if result is some(entry) { @has_expired(handle) and not @has(entry.key) }
   claim every other: Handle<V> { other == handle or @keeps_in_place(other, old self) }
   claim every other: K {
     (old self).key_at(handle) == other or @keeps_key(other, old self)

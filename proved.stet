@@ -27,6 +27,7 @@ fn use_every_law<K: TableKey>(edit map: Table<K, Int>, key: K) {
   _ = reference_is_followed(map, key)
   _ = reference_and_key_agree(map, key, tiny_ref)
   _ = put_is_found(edit map, key, 0)
+  _ = stand_in_finds_key(map, key)
   _ = reads_the_same(map, map, key, tiny_ref)
 }
 
@@ -127,4 +128,19 @@ pub fn reads_the_same<K: TableKey>(
   claim if after.keeps_key(key, before) { result }
 
   after.get(key) == before.get(key) and after.follow(key, tiny_ref) == before.follow(key, tiny_ref)
+}
+
+// A stand-in that's the key itself finds just what the key does.
+pub fn stand_in_finds_key<K: TableKey>(map: Table<K, Int>, key: K) -> Bool {
+  claim result
+
+  map.handle_by(key, other => other == key) == map.handle_of(key)
+}
+
+// So does borrowed text, in place of a Text.
+pub fn borrowed_text_finds_key(map: Table<Text, Int>, key: Text) -> Bool {
+  claim result
+
+  word: Str = key
+  map.handle_by(word, other => other == word) == map.handle_of(key)
 }
