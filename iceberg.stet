@@ -221,10 +221,32 @@ pub fn Table.each<K, V, E>(self, visit: fn(Handle<V>, K, V) fails E) fails E {
 // Removes the entries for which `keep` returns false. The others stay where they are.
 pub fn Table.retain(edit self, keep: fn(K, V) -> Bool) {
   claim every handle: Handle<V> { @keeps_in_place(handle, old self) or @has_expired(handle) }
+  claim every key: K { @keeps_key(key, old self) or not @has(key) }
+
+  // Just the entries that `keep` rejects are removed.
+  claim every handle: Handle<V> {
+    if (old self).key_at(handle) is some(key) and (old self).at(handle) is some(value) {
+      if keep(key, value) {
+        @keeps_key(key, old self)
+      } else {
+        @has_expired(handle) and not @has(key)
+      }
+    }
+  }
 
   for slot in 0..@slots.count() {
     invariant @is_valid() and @slots.keeps_expired(old @slots)
     invariant every handle: Handle<V> { @keeps_in_place(handle, old self) or @has_expired(handle) }
+    invariant @hasher == old @hasher and @layout == old @layout
+    invariant every other in 0..@slots.count() {
+      if other < slot
+          and (old @slots).entry(other) is some(entry)
+          and not keep(entry.key, entry.value) {
+        @slots.entry(other) is none
+      } else {
+        identical(@slots.entry(other), (old @slots).entry(other))
+      }
+    }
 
     is_unwanted = @slots.entry(slot) is some(entry) and not keep(entry.key, entry.value)
     if is_unwanted { _ = @vacate(slot) }
