@@ -41,8 +41,11 @@ pub type Table<K: Hashed + Equal + Owned, V: Owned> {
   // All code has to keep this, including any that edits a value in place.
   claim @is_valid()
 
-  // No expired handle is revived. The exceptions only lend a value.
+  // The exceptions only lend a value, and proved.stet has a law for them.
   claim every pub method except [get, at, follow] { @slots.keeps_expired(old @slots) }
+  claim every pub method except [get, at, follow] {
+    @capacity == old @capacity and @keeps_routes(old self)
+  }
 
 // Why a new key wasn't stored. `full` means that the table is at its capacity. `crowded` means that
 // it isn't, but that every slot which this key may use is taken.
@@ -237,7 +240,7 @@ pub fn Table.retain(edit self, keep: fn(K, V) -> Bool) {
   for slot in 0..@slots.count() {
     invariant @is_valid() and @slots.keeps_expired(old @slots)
     invariant every handle: Handle<V> { @keeps_in_place(handle, old self) or @has_expired(handle) }
-    invariant @hasher == old @hasher and @layout == old @layout
+    invariant @keeps_routes(old self)
     invariant every other in 0..@slots.count() {
       if other < slot
           and (old @slots).entry(other) is some(entry)
@@ -311,9 +314,14 @@ pub spec fn Table.keeps_in_place(self, handle: Handle<V>, before: Table<K, V>) -
   @slots.locate(handle) == slot and @key_at(handle) == before.key_at(handle)
 }
 
+// Every key has the route that it had before, so its one-byte references name the same slots.
+pub spec fn Table.keeps_routes(self, before: Table<K, V>) -> Bool {
+  @hasher == before.hasher and @layout == before.layout
+}
+
 // The key has the route that it had before, and the same entry in the same slot, or still has none.
 pub spec fn Table.keeps_key(self, key: K, before: Table<K, V>) -> Bool {
-  @hasher == before.hasher and @layout == before.layout and @slots.keeps_key(key, before.slots)
+  @keeps_routes(before) and @slots.keeps_key(key, before.slots)
 }
 
 // Each slot's tag is right, each entry is on its key's route, no key is in two slots, and the

@@ -24,6 +24,7 @@ fn use_every_law<K: TableKey>(edit map: Table<K, Int>, key: K) {
   tiny_ref = TinyRef { byte: 0 }
   write_in_place(edit map, :get(key), 0)
   remove_and_carry_on(edit map, key, [])
+  _ = hold_and_carry_on(edit map, key, [])
   _ = reference_is_followed(map, key)
   _ = reference_and_key_agree(map, key, tiny_ref)
   _ = put_is_found(edit map, key, 0)
@@ -63,6 +64,7 @@ pub fn write_in_place<K: TableKey>(edit map: Table<K, Int>, lookup: Lookup<K>, v
   }
 
   claim map.size == old map.size and map.occupancy == old map.occupancy
+  claim map.capacity == old map.capacity and map.keeps_routes(old map)
 
   match lookup {
     :get(key) => if edit map.get(key) is some(place) { place = value }
@@ -92,6 +94,38 @@ pub fn remove_and_carry_on<K: TableKey>(edit map: Table<K, Int>, key: K, changes
 
     apply(edit map, change)
   }
+}
+
+// An entry's handle and its one-byte reference outlast any changes that don't remove it.
+pub fn hold_and_carry_on<K: TableKey>(
+  edit map: Table<K, Int>,
+  key: K,
+  changes: [Change<K>],
+) -> Bool {
+  claim result
+
+  handle = map.handle_of(key) else return true
+  tiny_ref = map.tiny_ref_of(key) else return false
+  spec start = map
+  for change in changes {
+    invariant map.keeps_in_place(handle, start) and map.keeps_routes(start)
+
+    is_removed = match change {
+      :put(_, _) | :write(_, _) => false
+      :remove(other) => other == key
+      :remove_at(other) => other == handle
+      :keep_above(limit) => map.at(handle) is some(value) and value <= limit
+    }
+
+    if is_removed { break }
+    apply(edit map, change)
+  }
+
+  value = map.at(handle) else return false
+  map.handle_of(key) == handle
+    and map.tiny_ref_of(key) == tiny_ref
+    and map.get(key) == value
+    and map.follow(key, tiny_ref) == value
 }
 
 // A key's own reference finds its value.
