@@ -7,6 +7,7 @@
 
 pub module
 
+import ./parts/counting { count_after_write, count_by_position }
 import ./parts/hashing
 import ./parts/layout { Layout }
 import ./parts/occupancy
@@ -92,8 +93,10 @@ pub inline fn Table.put(edit self, take key: K, take value: V) -> ignorable Hand
 
   claim every other: K { other == old key or @keeps_key(other, old self) }
 
+  claim if succeeds { @size == old @size + Int(not (old self).has(old key)) }
+
   // Only a new key is refused, and only if there's no room for it.
-  claim if fails :full { @size == @capacity }
+  claim (fails :full) == (old @size == @capacity and not (old self).has(old key))
   claim if fails { not @has(old key) }
   claim if fails :crowded {
     every level: Level { @is_full_for(old key, level) }
@@ -138,7 +141,7 @@ pub inline fn Table.remove(edit self, key: K) -> ignorable V? {
   }
 
   claim identical(result, (old self).get(key))
-  claim not @has(key)
+  claim not @has(key) and @size == old @size - Int(result is not none)
   claim every other: K { other == key or @keeps_key(other, old self) }
 
   @vacate(try @slot_of(key)).value
@@ -189,6 +192,7 @@ pub inline fn Table.remove_at(edit self, handle: Handle<V>) -> ignorable Entry<K
   }
 
   claim if result is some(entry) { @has_expired(handle) and not @has(entry.key) }
+  claim @size == old @size - Int(result is not none)
   claim every other: Handle<V> { other == handle or @keeps_in_place(other, old self) }
   claim every other: K {
     (old self).key_at(handle) == other or @keeps_key(other, old self)
@@ -289,6 +293,7 @@ inline fn Table.vacate(edit self, slot: Int) -> Entry<K, V> {
 
   claim every key: K { (old @slots).holds(slot, key) or @keeps_key(key, old self) }
 
+  prove if @slots.entry(slot) is not none { @tags[slot] > tags.retired }
   entry = @slots.vacate(slot)
   edit figures = @occupancy.of(@layout.level_of(slot))
   figures.used -= 1
@@ -299,6 +304,14 @@ inline fn Table.vacate(edit self, slot: Int) -> Entry<K, V> {
     figures.slots -= 1
   } else {
     @tags[slot] = tags.vacant
+  }
+
+  proof {
+    (back, overflow) = (@layout.back_start(), @layout.overflow_start())
+    count_after_write(old @tags, @tags, slot, back, overflow, tag => tag > tags.retired)
+    count_after_write(old @tags, @tags, slot, back, overflow, tag => tag != tags.retired)
+    count_after_write(old @tags, @tags, slot, overflow, @tags.size, tag => tag > tags.retired)
+    count_after_write(old @tags, @tags, slot, overflow, @tags.size, tag => tag != tags.retired)
   }
 
   entry
@@ -325,12 +338,70 @@ pub spec fn Table.keeps_key(self, key: K, before: Table<K, V>) -> Bool {
 }
 
 // Each slot's tag is right, each entry is on its key's route, no key is in two slots, and the
-// overflow area's figure is true.
+// figures agree with the tags.
 pub spec fn Table.is_valid(self) -> Bool {
   (every slot in 0..@tags.size { @is_valid_slot(slot) })
     and @slots.has_distinct_keys()
-    and @occupancy.overflow.used
-      == @tags[@layout.overflow_start()..].count(tag => tag > tags.retired)
+    and matches_tags(@occupancy.front, @tags[..@layout.back_start()])
+    and matches_tags(@occupancy.back, @tags[@layout.back_start()..@layout.overflow_start()])
+    and matches_tags(@occupancy.overflow, @tags[@layout.overflow_start()..])
+    and @size == @occupancy.front.used + @occupancy.back.used + @occupancy.overflow.used
+}
+
+spec fn matches_tags(figures: LevelOccupancy, level_tags: [Tag]) -> Bool {
+  figures.used == level_tags.count(tag => tag > tags.retired)
+    and figures.slots == level_tags.count(tag => tag != tags.retired)
+}
+
+// `size` and the occupancy figures are what you'd get by looking in every slot.
+pub proof fn figures_are_true<K: Hashed + Equal + Owned, V: Owned>(map: Table<K, V>, level: Level) {
+  spec all = range_list(0, map.slots.count())
+  claim map.size == all.count(slot => map.has_entry_in(slot))
+  claim map.occupancy.of(level).used
+    == all.count(slot => map.layout.level_of(slot) == level and map.has_entry_in(slot))
+  claim map.occupancy.of(level).slots
+    == all.count(slot => map.layout.level_of(slot) == level and map.is_in_service(slot))
+
+  prove every slot, tag in map.tags {
+    map.has_entry_in(slot) == (tag > tags.retired)
+      and map.is_in_service(slot) == (tag != tags.retired)
+  }
+
+  (start, end) = match level {
+    :front => (0, map.layout.back_start())
+    :back => (map.layout.back_start(), map.layout.overflow_start())
+    :overflow => (map.layout.overflow_start(), map.tags.size)
+  }
+
+  count_by_position(
+    map.tags,
+    0,
+    map.tags.size,
+    tag => tag > tags.retired,
+    slot => map.has_entry_in(slot),
+  )
+  count_by_position(
+    map.tags,
+    start,
+    end,
+    tag => tag > tags.retired,
+    slot => map.layout.level_of(slot) == level and map.has_entry_in(slot),
+  )
+  count_by_position(
+    map.tags,
+    start,
+    end,
+    tag => tag != tags.retired,
+    slot => map.layout.level_of(slot) == level and map.is_in_service(slot),
+  )
+}
+
+spec fn Table.has_entry_in(self, slot: Int) -> Bool {
+  0 <= slot < @slots.count() and @slots.entry(slot) is not none
+}
+
+spec fn Table.is_in_service(self, slot: Int) -> Bool {
+  0 <= slot < @slots.count() and not @slots.is_worn_out(slot)
 }
 
 spec fn Table.is_valid_slot(self, slot: Int) -> Bool {

@@ -1,5 +1,5 @@
 // Laws about a series of calls. This file is only here for its proofs.
-import ./iceberg { Handle, Hashed, Hasher, Table, TinyRef }
+import ./iceberg { Handle, Hashed, Hasher, Table, TinyRef, figures_are_true }
 
 // Generic code is proved for the types that it's used with. These are the keys for every law here,
 // and so for the table's own claims too.
@@ -21,6 +21,7 @@ pub fn with_record_keys(edit map: Table<Cell, Int>, key: Cell) { use_every_law(e
 
 // Only the types matter here. Each law is proved for all of its arguments.
 fn use_every_law<K: TableKey>(edit map: Table<K, Int>, key: K) {
+  proof figures_are_true(map, :front)
   tiny_ref = TinyRef { byte: 0 }
   write_in_place(edit map, :get(key), 0)
   remove_and_carry_on(edit map, key, [])

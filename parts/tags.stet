@@ -14,7 +14,11 @@ pub const retired: Tag = 1
 
 // A tag takes the hash's low bits, since the high ones choose the front bucket. One bit is always
 // set, so that it's neither vacant nor retired.
-pub fn tag_of(hash: u64) -> Tag { u16.wrap(hash) | 2 }
+pub fn tag_of(hash: u64) -> Tag {
+  claim result > retired
+
+  u16.wrap(hash) | 2
+}
 
 // Returns a slot on the hash's route that has its tag, and that `is_match` accepts. It may leave
 // out the overflow area unless `uses_overflow` is true.

@@ -1,0 +1,43 @@
+// Lemmas about counting in a range of a list, as the occupancy figures do with a level's tags.
+
+// Writing one item changes a range's count only if the item is in it.
+pub proof fn count_after_write<T: Exact>(
+  before: [T],
+  after: [T],
+  at: Int,
+  start: Int,
+  end: Int,
+  is_counted: fn(T) -> Bool,
+) {
+  require 0 <= start <= end <= before.size, 0 <= at < before.size, after.size == before.size
+  require after == before.with_item_at(at, after[at])
+  claim after[start..end].count(is_counted) - before[start..end].count(is_counted)
+    == if start <= at < end { Int(is_counted(after[at])) - Int(is_counted(before[at])) } else { 0 }
+
+  if start <= at < end {
+    prove after[start..end] == before[start..end].with_item_at(at - start, after[at])
+  } else {
+    prove after[start..end] == before[start..end]
+  }
+}
+
+// Counting some of a list's items is the same as counting their positions.
+pub proof fn count_by_position<T: Exact>(
+  items: [T],
+  start: Int,
+  end: Int,
+  is_counted: fn(T) -> Bool,
+  is_counted_at: fn(Int) -> Bool,
+) {
+  require 0 <= start <= end <= items.size
+  require every at, item in items {
+    is_counted_at(at) == (start <= at < end and is_counted(item))
+  }
+
+  claim items[start..end].count(is_counted) == range_list(0, items.size).count(is_counted_at)
+
+  if items.size > 0 {
+    last = items.size - 1
+    count_by_position(items[..last], min(start, last), min(end, last), is_counted, is_counted_at)
+  }
+}
