@@ -108,6 +108,17 @@ pub inline fn Table.put(edit self, take key: K, take value: V) -> ignorable Hand
       and (@level_at(result) != :overflow or (old self).is_full_for(old key, :back))
   }
 
+  // In the back, it goes in the bucket that had more room, or in the first if they had the same.
+  spec route = (old self).route_of(old key)
+  claim if succeeds and (old self).at(result) is none and @level_at(result) == :back {
+    @slots.locate(result) is some(slot)
+      and if (old self).room_in(route.second_back) > (old self).room_in(route.first_back) {
+        route.has_in_second_back(slot)
+      } else {
+        route.has_in_first_back(slot)
+      }
+  }
+
   hash = hashing.hash_of(key, @hasher)
   if @search(key, hash) is some(slot) {
     @slots.set_value(slot, value)
@@ -117,6 +128,11 @@ pub inline fn Table.put(edit self, take key: K, take value: V) -> ignorable Hand
   if @size == @capacity { fail :full }
   slot = tags.vacancy(@tags, @layout.route(hash), layout.home_of(hash)) else fail :crowded
   prove @slots.entry(slot) is none and not @has(key)
+  proof {
+    room_is_in_tags(self, route.first_back)
+    room_is_in_tags(self, route.second_back)
+  }
+
   @tags[slot] = tags.tag_of(hash)
   @latest_slot = slot
   @size += 1
@@ -416,10 +432,32 @@ spec fn Table.is_valid_slot(self, slot: Int) -> Bool {
 
 // No slot that the key may use on this level could take another entry.
 spec fn Table.is_full_for(self, key: K, level: Level) -> Bool {
-  route = @layout.route(hashing.hash_of(key, @hasher))
   every slot in 0..@slots.count() {
-    if route.has(slot) and @layout.level_of(slot) == level {
-      @slots.entry(slot) is not none or @slots.is_worn_out(slot)
-    }
+    if @route_of(key).has(slot) and @layout.level_of(slot) == level { not @is_free(slot) }
   }
+}
+
+spec fn Table.route_of(self, key: K) -> layout.Route {
+  @layout.route(hashing.hash_of(key, @hasher))
+}
+
+spec fn Table.is_free(self, slot: Int) -> Bool { @is_in_service(slot) and not @has_entry_in(slot) }
+
+// How many more entries the back bucket that starts at this slot could take.
+spec fn Table.room_in(self, start: Int) -> Int {
+  range_list(0, @slots.count())
+    .count(slot => start <= slot < start + layout.back_size and @is_free(slot))
+}
+
+proof fn room_is_in_tags<K: Hashed + Equal + Owned, V: Owned>(map: Table<K, V>, start: Int) {
+  require 0 <= start and start + layout.back_size <= map.tags.size
+  claim map.room_in(start) == tags.room_in(map.tags, start)
+
+  count_by_position(
+    map.tags,
+    start,
+    start + layout.back_size,
+    tag => tag == tags.vacant,
+    slot => start <= slot < start + layout.back_size and map.is_free(slot),
+  )
 }

@@ -206,7 +206,7 @@ spec fn is_full(tags: [Tag], start: Int, size: Int) -> Bool {
     and every slot in start..start + size { tags[slot] != vacant }
 }
 
-spec fn room_in(tags: [Tag], back_start: Int) -> Int {
+pub spec fn room_in(tags: [Tag], back_start: Int) -> Int {
   bucket = tags.slice(back_start, back_start + back_size) else return 0
   bucket.count(tag => tag == vacant)
 }
