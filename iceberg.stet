@@ -235,10 +235,41 @@ pub fn Table.follow(self, key: K, tiny_ref: TinyRef) -> edit V? {
 
 // Calls `visit` on every entry, in an order that depends on the seed. It stops if `visit` fails.
 pub fn Table.each<K, V, E>(self, visit: fn(Handle<V>, K, V) fails E) fails E {
+  // The closure runs once for each slot that has an entry, and for no other.
+  claim if succeeds {
+    every slot in 0..@slots.count() { tags.visit_slot(slot).calls.size == Int(@has_entry_in(slot)) }
+  } except [visit]
+
   tags.each_used(@tags, slot => {
-    entry = @slots.entry(slot) else panic("a slot with a key's tag has an entry")
-    visit(@slots.handle(slot), entry.key, entry.value)
+    claim Table.visit_entry(_, slot).calls.size == 1 and Table.visit_entry.calls.size == 1 except [
+      visit,
+    ]
+
+    @visit_entry(slot, visit)
   })
+}
+
+inline fn Table.visit_entry<K, V, E>(self, slot: Int, visit: fn(Handle<V>, K, V) fails E) fails E {
+  // It calls `visit` once, with the handle, the key and the value of this slot's entry.
+  claim call_visit.calls.size == 1 except [visit]
+  claim before call_visit<K, V>(handle, key, value, _) {
+    @slots.locate(handle) == slot
+      and identical(@key_at(handle), some(key))
+      and identical(@at(handle), some(value))
+  } except [visit]
+
+  entry = @slots.entry(slot) else panic("a slot with a key's tag has an entry")
+  call_visit(@slots.handle(slot), entry.key, entry.value, visit)
+}
+
+// A claim can ask about the calls of this function, as it can't about those of a closure.
+inline fn call_visit<K, V, E>(
+  handle: Handle<V>,
+  key: K,
+  value: V,
+  visit: fn(Handle<V>, K, V) fails E,
+) fails E {
+  visit(handle, key, value)
 }
 
 // Removes the entries for which `keep` returns false. The others stay where they are.

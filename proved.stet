@@ -19,6 +19,8 @@ pub fn with_int_keys(edit map: Table<Int, Int>, key: Int) { use_every_law(edit m
 pub fn with_text_keys(edit map: Table<Text, Int>, key: Text) { use_every_law(edit map, key) }
 pub fn with_record_keys(edit map: Table<Cell, Int>, key: Cell) { use_every_law(edit map, key) }
 
+pub data Stop {}
+
 // Only the types matter here. Each law is proved for all of its arguments.
 fn use_every_law<K: TableKey>(edit map: Table<K, Int>, key: K) {
   proof figures_are_true(map, :front)
@@ -29,6 +31,7 @@ fn use_every_law<K: TableKey>(edit map: Table<K, Int>, key: K) {
   _ = reference_is_followed(map, key)
   _ = reference_and_key_agree(map, key, tiny_ref)
   _ = put_is_found(edit map, key, 0)
+  map.each((_, _, value) => if value < 0 { fail Stop {} })
   _ = stand_in_finds_key(map, key)
   _ = reads_the_same(map, map, key, tiny_ref)
 }

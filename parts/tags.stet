@@ -128,16 +128,36 @@ pub inline fn vacancy(tags: [Tag], route: Route, home: Home) -> Int? {
 // that would go wrong at every vacant slot.
 pub inline fn each_used<E>(tags: [Tag], visit: fn(Int) fails E) fails E {
   require tags.size % 32 == 0
+  claim if succeeds {
+    every slot in 0..tags.size { visit_slot(slot).calls.size == Int(tags[slot] > retired) }
+  } except [visit]
 
   for start in 0..tags.size by 32 {
+    invariant every slot in 0..tags.size {
+      visit_slot(slot).calls.size == Int(slot < start and tags[slot] > retired)
+    }
+
     run = tags[start..start + 32]
     var left = u64(masks.bitmask_x32(lane => run[lane] > retired))
+    spec var done = 0
     while left != 0 {
-      visit(start + masks.first_set_bit(left))
+      invariant 0 <= done <= 32 and every k in 0..64 {
+        has_bit(left, k) == (done <= k < 32 and tags[start + k] > retired)
+      }
+
+      invariant every slot in 0..tags.size {
+        visit_slot(slot).calls.size == Int(slot < start + done and tags[slot] > retired)
+      }
+
+      visit_slot(start + masks.first_set_bit(left), visit)
+      spec done = masks.first_set_bit(left) + 1
       left = masks.clear_first_set_bit(left)
     }
   }
 }
+
+// A claim can count the calls of this function, as it can't those of a closure.
+inline fn visit_slot<E>(slot: Int, visit: fn(Int) fails E) fails E { visit(slot) }
 
 // Returns the first bit that's set at or after `start`, going round to bit 0 after bit 63.
 inline fn first_set_bit_from(mask: u64, start: Home) -> Int {

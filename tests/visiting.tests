@@ -34,3 +34,10 @@ test "retain rejects the handles of what it removes, and keeps the others" {
     expect map.at(handle) == if id % 4 == 1 { some(id) } else { none }
   }
 }
+
+test "each can be called inside each" {
+  map = table_of_clashes(5)
+  var pairs = 0
+  map.each((_, _, _) => map.each((_, _, _) => { pairs += 1 }))
+  expect pairs == 25
+}
