@@ -26,6 +26,7 @@ pub table Packing | keys_per_front_bucket: Int {
 type BucketCount = Int where 1 <= it <= 1 << 51
 
 pub type Layout { front_buckets: BucketCount, back_pairs: BucketCount }
+  claim @back_pairs <= @front_buckets
 
 // A slot's number. It isn't a Size, since a layout has more slots than its capacity.
 pub type Slot = Int where 0 <= it < 1 << 58
@@ -62,6 +63,18 @@ pub fn Route.has_in_overflow(self, slot: Int) -> Bool {
 }
 
 pub fn Layout.new(capacity: Size, packing: Packing) -> Layout {
+  // There's a slot for every entry without the overflow area, and the back has its share of them.
+  claim result.overflow_start() >= capacity
+    and 8 * result.slots_in(:back) >= result.slots_in(:front)
+
+  // A full table is as dense as the README says, apart from the slots that even an empty one has.
+  spec percent_used = match packing {
+    :turnover => 83
+    :fill_once => 94
+  }
+
+  claim (result.slot_count() - 160) * percent_used <= 100 * capacity
+
   front_buckets = max(1, capacity.ceil_div(packing.keys_per_front_bucket))
   Layout { front_buckets, back_pairs: front_buckets.ceil_div(front_buckets_per_back_pair) }
 }
