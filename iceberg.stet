@@ -85,6 +85,7 @@ pub fn Table.new(capacity: Size, seed: u64, packing: Packing = :turnover) -> Tab
 // Stores a value under a key, and returns the entry's handle. If the key is there already, only its
 // value is replaced, so it keeps its handle. A failure changes nothing.
 pub inline fn Table.put(edit self, take key: K, take value: V) -> ignorable Handle<V> fails NoRoom {
+  claim never panics
   claim every handle: Handle<V> { @keeps_in_place(handle, old self) }
   claim if fails { identical(self, old self) }
   claim if succeeds {
@@ -127,7 +128,8 @@ pub inline fn Table.put(edit self, take key: K, take value: V) -> ignorable Hand
 
   if @size == @capacity { fail :full }
   slot = tags.vacancy(@tags, @layout.route(hash), layout.home_of(hash)) else fail :crowded
-  prove @slots.entry(slot) is none and not @has(key)
+  prove @slots.entry(slot) is none and not @slots.is_worn_out(slot) and not @has(key)
+  prove 0 <= @occupancy.of(@layout.level_of(slot)).used <= @size
   proof {
     room_is_in_tags(self, route.first_back)
     room_is_in_tags(self, route.second_back)
@@ -148,6 +150,7 @@ pub inline fn Table.has(self, key: K) -> Bool { @slot_of(key) is not none }
 
 // Removes a key and returns its value. Every handle to the entry is rejected from then on.
 pub inline fn Table.remove(edit self, key: K) -> ignorable V? {
+  claim never panics
   claim every handle: Handle<V> {
     if (old self).handle_of(key) == handle {
       @has_expired(handle)
@@ -201,6 +204,7 @@ pub fn Table.level_at(self, handle: Handle<V>) -> Level? {
 
 // Removes a handle's entry and returns it, or returns none if it had been removed already.
 pub inline fn Table.remove_at(edit self, handle: Handle<V>) -> ignorable Entry<K, V>? {
+  claim never panics
   claim (result is none) == ((old self).at(handle) is none)
   claim if result is some(entry) {
     identical((old self).key_at(handle), some(entry.key))
@@ -218,6 +222,7 @@ pub inline fn Table.remove_at(edit self, handle: Handle<V>) -> ignorable Entry<K
 }
 
 pub inline fn Table.tiny_ref_of(self, key: K) -> TinyRef? {
+  claim never panics
   claim (result is not none) == @has(key)
 
   // A reference is usually asked for as soon as its key is put, and then it needs no search.
@@ -310,6 +315,8 @@ pub fn Table.retain(edit self, keep: fn(K, V) -> Bool) {
 inline fn Table.slot_of(self, key: K) -> Int? { @search(key, hashing.hash_of(key, @hasher)) }
 
 inline fn Table.search(self, key: K, hash: u64) -> Int? {
+  claim never panics
+  claim terminates
   claim if result is some(slot) { @slots.holds(slot, key) }
   claim if hash == hashing.hash_of(key, @hasher) {
     every slot in 0..@slots.count() {
@@ -328,8 +335,10 @@ inline fn Table.prefetch_home(self, hash: u64) {
 inline fn Table.uses_overflow(self) -> Bool { @occupancy.overflow.used != 0 }
 
 inline fn Table.vacate(edit self, slot: Int) -> Entry<K, V> {
-  require 0 <= slot < @slots.count()
-  claim @slots.keeps_expired(old @slots)
+  require 0 <= slot < @slots.count(), @slots.entry(slot) is not none
+  claim never panics
+  claim @slots.entry(slot) is none and @slots.keeps_others(slot, old @slots)
+  claim @slots.keeps_expired(old @slots) and @keeps_routes(old self)
   claim every handle: Handle<V> {
     if (old @slots).locate(handle) == slot {
       @has_expired(handle)
@@ -340,7 +349,10 @@ inline fn Table.vacate(edit self, slot: Int) -> Entry<K, V> {
 
   claim every key: K { (old @slots).holds(slot, key) or @keeps_key(key, old self) }
 
-  prove if @slots.entry(slot) is not none { @tags[slot] > tags.retired }
+  prove @tags[slot] > tags.retired
+  prove @occupancy.front.used >= 0 and @occupancy.back.used >= 0 and @occupancy.overflow.used >= 0
+  prove @occupancy.of(@layout.level_of(slot)).slots >= 0
+  prove @occupancy.of(@layout.level_of(slot)).used > 0
   entry = @slots.vacate(slot)
   edit figures = @occupancy.of(@layout.level_of(slot))
   figures.used -= 1

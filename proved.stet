@@ -19,8 +19,6 @@ pub fn with_int_keys(edit map: Table<Int, Int>, key: Int) { use_every_law(edit m
 pub fn with_text_keys(edit map: Table<Text, Int>, key: Text) { use_every_law(edit map, key) }
 pub fn with_record_keys(edit map: Table<Cell, Int>, key: Cell) { use_every_law(edit map, key) }
 
-pub data Stop {}
-
 // Only the types matter here. Each law is proved for all of its arguments.
 fn use_every_law<K: TableKey>(edit map: Table<K, Int>, key: K) {
   proof figures_are_true(map, :front)
@@ -31,7 +29,8 @@ fn use_every_law<K: TableKey>(edit map: Table<K, Int>, key: K) {
   _ = reference_is_followed(map, key)
   _ = reference_and_key_agree(map, key, tiny_ref)
   _ = put_is_found(edit map, key, 0)
-  map.each((_, _, value) => if value < 0 { fail Stop {} })
+  handle = map.put(key, 0)
+  read_every_way(map, key, handle, tiny_ref)
   _ = stand_in_finds_key(map, key)
   _ = reads_the_same(map, map, key, tiny_ref)
 }
@@ -47,7 +46,11 @@ pub type Change<K: Owned> =
   | remove_at(Handle<Int>)
   | keep_above(Int)
 
-fn apply<K: TableKey>(edit map: Table<K, Int>, change: Change<K>) {
+// The other claims are about calls that return. This and `read_every_way` say that they all do.
+pub fn apply<K: TableKey>(edit map: Table<K, Int>, change: Change<K>) {
+  claim never panics
+  claim terminates
+
   match change {
     :put(key, value) => _ = map.put(key, value) catch _ { return }
     :write(lookup, value) => write_in_place(edit map, lookup, value)
@@ -55,6 +58,23 @@ fn apply<K: TableKey>(edit map: Table<K, Int>, change: Change<K>) {
     :remove_at(handle) => _ = map.remove_at(handle)
     :keep_above(limit) => map.retain((_, value) => value > limit)
   }
+}
+
+pub data Stop {}
+
+pub fn read_every_way<K: TableKey>(
+  map: Table<K, Int>,
+  key: K,
+  handle: Handle<Int>,
+  tiny_ref: TinyRef,
+) fails Stop {
+  claim never panics
+  claim terminates
+
+  _ = (map.get(key), map.has(key), map.handle_of(key), map.handle_by(key, other => other == key))
+  _ = (map.at(handle), map.key_at(handle), map.level_at(handle))
+  _ = (map.tiny_ref_of(key), map.follow(key, tiny_ref))
+  map.each((_, _, value) => if value < 0 { fail Stop {} })
 }
 
 // Writing to a value that was lent changes the value of that one entry, and nothing else.

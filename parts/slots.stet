@@ -91,6 +91,7 @@ pub inline fn Slots.holds<K: Owned + Equal, V>(self, slot: Int, key: K) -> Bool 
 
 pub inline fn Slots.handle(self, slot: Int) -> Handle<V> {
   require 0 <= slot < @count()
+  claim never panics
 
   @handle_for(slot, @serial(slot))
 }
@@ -114,6 +115,7 @@ pub inline fn Slots.locate(self, handle: Handle<V>) -> Int? {
 // is vacant, since reading it would mean waiting for memory.
 pub inline fn Slots.fill(edit self, slot: Int, take entry: Entry<K, V>) -> ignorable Handle<V> {
   require 0 <= slot < @count(), @has_serials_left(slot)
+  claim never panics
   claim result == @handle(slot) and @locate(result) == slot
   claim identical(@cells[slot].entry, some(old entry))
   claim @keeps_others(slot, old self)
@@ -157,6 +159,9 @@ pub inline fn Slots.vacate(edit self, slot: Int) -> Entry<K, V> {
 // Whether a slot is vacant and its serials have run out. It mustn't be filled again, since starting
 // over would revive its old handles.
 pub inline fn Slots.is_worn_out(self, slot: Int) -> Bool {
+  require 0 <= slot < @count()
+  claim never panics
+
   not @has_serials_left(slot) and @entry(slot) is none
 }
 
@@ -177,12 +182,22 @@ inline fn Slots.serial(self, slot: Int) -> Serial {
 inline fn Slots.handle_for(self, slot: Int, serial: Serial) -> Handle<V> {
   claim if 0 <= slot < @count() { @slot_in(result) == slot and @serial_in(result) == serial }
 
+  proof serial_fits(serial, @number_bits)
   Handle { stamp: (serial << @number_bits) | u64(slot) }
 }
 
 inline fn Slots.slot_in(self, handle: Handle<V>) -> Int { Int(handle.stamp & @number_mask) }
 
 inline fn Slots.serial_in(self, handle: Handle<V>) -> u64 { handle.stamp >> @number_bits }
+
+proof fn serial_fits(serial: u64, number_bits: Int) {
+  require 8 <= number_bits <= 57
+  claim if serial <= u64.max_value() >> number_bits {
+    serial << number_bits <= u64.max_value()
+  } by {
+    cases number_bits
+  }
+}
 
 // Whether a handle's slot has lost the entry with that serial, or moved on to a later one.
 pub spec fn Slots.has_expired(self, handle: Handle<V>) -> Bool {
@@ -202,7 +217,7 @@ pub spec fn Slots.keeps_expired(self, before: Slots<K, V>) -> Bool {
 }
 
 // Every slot but this one is as it was.
-spec fn Slots.keeps_others(self, slot: Int, before: Slots<K, V>) -> Bool {
+pub spec fn Slots.keeps_others(self, slot: Int, before: Slots<K, V>) -> Bool {
   @count() == before.count() and every other in 0..@count() {
     other == slot
       or (identical(@cells[other], before.cells[other])

@@ -137,6 +137,7 @@ pub inline fn each_used<E>(tags: [Tag], visit: fn(Int) fails E) fails E {
       visit_slot(slot).calls.size == Int(slot < start and tags[slot] > retired)
     }
 
+    prove start + 32 <= tags.size
     run = tags[start..start + 32]
     var left = u64(masks.bitmask_x32(lane => run[lane] > retired))
     spec var done = 0
@@ -149,6 +150,7 @@ pub inline fn each_used<E>(tags: [Tag], visit: fn(Int) fails E) fails E {
         visit_slot(slot).calls.size == Int(slot < start + done and tags[slot] > retired)
       }
 
+      prove masks.first_set_bit(left) < 32 and tags[start + masks.first_set_bit(left)] > retired
       visit_slot(start + masks.first_set_bit(left), visit)
       spec done = masks.first_set_bit(left) + 1
       left = masks.clear_first_set_bit(left)
@@ -183,6 +185,7 @@ inline fn first_match(start: Int, candidates: u64, is_match: fn(Int) -> Bool) ->
     }
 
     slot = start + masks.first_set_bit(left)
+    prove has_bit(candidates, slot - start)
     if is_match(slot) { return slot }
     spec done = slot - start + 1
     left = masks.clear_first_set_bit(left)
@@ -214,6 +217,7 @@ inline fn small_mask(tags: [Tag], start: Int, tag: Tag) -> u64 {
 // Whether either of the route's back buckets has this tag.
 inline fn is_in_back(tags: [Tag], route: Route, tag: Tag) -> Bool {
   require route.first_back + back_size <= tags.size, route.second_back + back_size <= tags.size
+  claim never panics
 
   first = tags[route.first_back..route.first_back + back_size]
   second = tags[route.second_back..route.second_back + back_size]
