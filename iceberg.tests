@@ -145,3 +145,29 @@ test "it agrees with the model on generated tables" (
 ) {
   run_against_model(capacity, Int(families) + 1, packing, seed)
 }
+
+// Picks 100 keys that share a front bucket under one seed, and counts those that spill under
+// another.
+fn count_spills<K: Hashed + Equal + Owned>(
+  known_seed: u64,
+  seed: u64,
+  key_of: fn(Int) -> K,
+) -> Int {
+  known = Table<K, ()>.new(1000, known_seed)
+  var map = Table<K, ()>.new(1000, seed)
+  for id in 0..10_000 {
+    is_chosen = known.layout.front_of(hashing.hash_of(key_of(id), known.hasher)) == 0
+    if is_chosen and map.size < 100 { map.put(key_of(id), ()) }
+  }
+
+  expect map.size == 100
+  map.size - map.occupancy.front.used
+}
+
+test "keys that were chosen to crowd one seed's table don't crowd another's" {
+  seed: u64 = each(1, 0, 3, (1 << 32) + 1, (1 << 63) + 1)
+  expected = if seed == 1 { 100 - 64 } else { 0 }
+  padding = "-".repeat(each(0, 20, 100))
+  expect count_spills(1, seed, id => id) == expected
+  expect count_spills<Text>(1, seed, id => "{padding}{id}") == expected
+}

@@ -41,3 +41,70 @@ test "the seed changes the hash" {
   expect hash_of(5, seeded(1)) != hash_of(5, seeded(2))
   expect hash_of<Text>("five", seeded(1)) != hash_of<Text>("five", seeded(2))
 }
+
+fn words_of(hasher: Hasher) -> [u64; 8] {
+  Secret { a, b, c, d, e, f, for_size } = hasher.secret
+  [a, b, c, d, e, f, for_size, hasher.state]
+}
+
+// Flips one bit of one of the words that came from the seed. The first six go with a block's words.
+fn with_flipped_bit(hasher: Hasher, word: Int, bit: Int) -> Hasher {
+  var words = words_of(hasher)
+  words[word] ^= u64(1) << bit
+  [a, b, c, d, e, f, for_size, state] = words
+  Hasher { state, secret: Secret { a, b, c, d, e, f, for_size } }
+}
+
+test "no two secrets are the same, and every bit of the seed changes them all" (seed: u64) {
+  var words = Set.of(words_of(seeded(seed)))
+  for bit in 0..64 { words.extend(words_of(seeded(seed ^ (u64(1) << bit)))) }
+  expect words.size == 8 * 65
+}
+
+test "every secret counts, in a text of any size and in one that follows another part" {
+  hasher = seeded(1)
+  other = with_flipped_bit(hasher, each(0..8), each(0, 31, 32, 63))
+  for size in 0..150 {
+    text = "\0".repeat(size)
+    expect hash_of(text, hasher) != hash_of(text, other)
+    expect hash_of((7, text), hasher) != hash_of((7, text), other)
+  }
+}
+
+test "a text's secrets are passed on to the next text" {
+  hasher = seeded(1)
+  expect hasher.add("x".repeat(each(0, 20, 100))).secret == hasher.secret
+}
+
+// Counts the hashes of 100 texts that differ only in the word that `word` is multiplied by. `word`
+// itself is `value` in them all, and the 48 bytes at `start` are the block that has the two.
+fn count_hashes(hasher: Hasher, start: Int, word: Int, value: u64) -> Int {
+  hashes = List.filled_by(100, n => {
+    var bytes = List.filled(start, u8(0))
+    for at in 0..6 {
+      bytes.put_le64(if at == word { value } else if at == word ^ 1 { u64(n) } else { 0 })
+    }
+
+    hasher.add_bytes(bytes).state
+  })
+
+  Set.of(hashes).size
+}
+
+// This is the attack that works on every seed where a factor has a constant in place of a secret.
+test "it takes a word's own secret to cancel the word that it's multiplied by" {
+  (hasher, start, word) = (seeded(each(0, 1)), each(0, 48), each(0..6))
+  canceling = 0 -% words_of(hasher)[word]
+  expect count_hashes(hasher, start, word, canceling) == 1
+
+  expect count_hashes(with_flipped_bit(hasher, word, 0), start, word, canceling) == 100
+  expect count_hashes(seeded(2), start, word, canceling) == 100
+  expect count_hashes(hasher, start, word, each(0, u64.max_value())) == 100
+}
+
+test "no two of a block's words can change places unnoticed" {
+  // These are all the blocks that can be made from three different words.
+  words = ["x", "y", "z"].map(letter => letter.repeat(8))
+  texts = List.filled_by(3.pow(6), n => List.filled_by(6, at => words[n / 3.pow(at) % 3]).join(""))
+  expect all_differ(texts, each(0, 1))
+}
