@@ -30,6 +30,8 @@ type Model {
   entries: Map<Name, Placed> = Map(),
   taken: Set<Int> = Set(),
   stale: List<Handle<Int>> = [],
+  worn: Set<Int> = Set(),  // Each of these slots is retired when its next entry is removed.
+  retired: List<Level> = [],
 }
 
 fn Model.free_slots(self, start: Int, count: Int) -> List<Int> {
@@ -78,8 +80,44 @@ fn Model.remove(edit self, edit map: Table<Name, Int>, key: Name, by_handle: Boo
   removed = if by_handle { map.remove_at(placed.handle)?.value } else { map.remove(key) }
   expect removed == placed.value
   expect not map.has(key) and map.follow(key, placed.tiny_ref) is none
-  _ = @taken.swap_remove(placed.slot)
+  @release(placed)
+}
+
+fn Model.release(edit self, placed: Placed) {
   @stale.push(placed.handle)
+  if @worn.has(placed.slot) {
+    @retired.push(placed.level)
+  } else {
+    _ = @taken.swap_remove(placed.slot)
+  }
+}
+
+// Changes a value in place, by one of the three calls that lend it.
+fn Model.write(edit self, edit map: Table<Name, Int>, key: Name, value: Int, way: Int) {
+  edit placed = @entries.get(key) else return
+  placed.value = value
+  match way {
+    0 => if edit map.get(key) is some(place) { place = value }
+    1 => if edit map.at(placed.handle) is some(place) { place = value }
+    else => if edit map.follow(key, placed.tiny_ref) is some(place) { place = value }
+  }
+}
+
+// Removes about one entry in eight, and sees that each entry is asked about once.
+fn Model.thin_out(edit self, edit map: Table<Name, Int>) {
+  var asked = List<Int>()
+  map.retain((key, value) => {
+    asked.push(key.id)
+    (key.id + value) % 8 != 0
+  })
+
+  expect asked.sorted() == @entries.keys().map(key => key.id).sorted()
+  for key, placed in copy @entries {
+    if (key.id + placed.value) % 8 == 0 {
+      _ = @entries.swap_remove(key)
+      @release(placed)
+    }
+  }
 }
 
 fn Model.compare(self, map: Table<Name, Int>) {
@@ -92,6 +130,7 @@ fn Model.compare(self, map: Table<Name, Int>) {
     expect map.handle_of(key) == placed.handle and map.tiny_ref_of(key) == placed.tiny_ref
     expect map.get(key) == placed.value and map.at(placed.handle) == placed.value
     expect map.follow(key, placed.tiny_ref) == placed.value
+    expect map.handle_by(key, other => other == key) == placed.handle
   }
 
   var visited = Set<Name>()
@@ -104,6 +143,8 @@ fn Model.compare(self, map: Table<Name, Int>) {
 
   for level in Level.all {
     expect map.occupancy.of(level).used == @entries.count((_, placed) => placed.level == level)
+    expect map.occupancy.of(level).slots
+      == map.layout.slots_in(level) - @retired.count(each => each == level)
   }
 }
 
@@ -114,6 +155,14 @@ fn run_against_model(capacity: Size, families: Int, packing: Packing, seed: u64)
   // Half of the tables use up their counter of serials along the way.
   if seed % 2 == 0 { slots.skip_to_counter_end(edit map.slots, u32(capacity)) }
 
+  // In a quarter of them, every fifth slot is about to wear out.
+  if seed % 4 == 3 {
+    for slot in 0..map.slots.count() by 5 {
+      slots.skip_to_last_use(edit map.slots, slot)
+      model.worn.add(slot)
+    }
+  }
+
   for percent_puts in [100, 70, 10, 90, 50] {
     for _ in 0..2 * capacity + 2 {
       key = Name { id: rng.below(2 * capacity + 2), families }
@@ -122,8 +171,13 @@ fn run_against_model(capacity: Size, families: Int, packing: Packing, seed: u64)
       } else {
         model.remove(edit map, key, by_handle: rng.below(2) == 0)
       }
+
+      written = Name { id: rng.below(2 * capacity + 2), families }
+      model.write(edit map, written, rng.below(1_000_000), way: rng.below(3))
     }
 
+    model.compare(map)
+    model.thin_out(edit map)
     model.compare(map)
   }
 }
@@ -133,7 +187,7 @@ test "it agrees with the model, whether keys collide always, often or by chance"
     500,
     families: each(1, 3, 20, 1_000_000),
     packing: each(Packing.all),
-    seed: each(1, 2),
+    seed: each(1, 2, 3),
   )
 }
 
