@@ -66,6 +66,11 @@ NoRoom is Shown {
 // unless you need the same slots on every run.
 pub fn Table.new(capacity: Size, seed: u64, packing: Packing = :turnover) -> Table<K, V> {
   claim result.size == 0 and result.capacity == capacity
+  claim result.layout == Layout(capacity, packing)
+  claim every level: Level {
+    result.occupancy.of(level).slots == result.layout.slots_in(level)
+  }
+
   claim every key: K { result.get(key) is none }
 
   buckets = Layout(capacity, packing)

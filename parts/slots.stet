@@ -118,6 +118,9 @@ pub inline fn Slots.fill(edit self, slot: Int, take entry: Entry<K, V>) -> ignor
   claim never panics
   claim result == @handle(slot) and @locate(result) == slot
   claim identical(@cells[slot].entry, some(old entry))
+
+  // A slot that counts for itself spends one serial on each entry.
+  claim if not (old self).is_counting() { @serial(slot) == (old self).serial(slot) + 1 }
   claim @keeps_others(slot, old self)
   claim every handle: Handle<V> {
     if (old self).locate(handle) is some(other) and other != slot { @locate(handle) == other }

@@ -45,3 +45,9 @@ test "handles stay apart as the counter stops, and as a serial outgrows its low 
     stale.push(handle)
   }
 }
+
+// The counter may have cost a slot all the serials up to its end.
+test "each slot of a table for a million entries has nearly 2^43 serials" {
+  slots = Slots<Bool, ()>.new(1_200_000)
+  expect slots.last_serial - slots.counter_end == (1 << 43) - (1 << 32)
+}

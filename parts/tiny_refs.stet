@@ -14,6 +14,7 @@ const unused_byte = overflow_byte + overflow_size
 // Buckets start at multiples of their size, so a slot has the same byte on every route that has it.
 pub inline fn encode(layout: Layout, slot: Int) -> TinyRef {
   require 0 <= slot < layout.slot_count()
+  claim result.byte < 160
   claim every hash: u64 {
     if layout.route(hash).has(slot) { decode(layout.route(hash), result) == slot }
   }
@@ -34,6 +35,8 @@ fn encode_spilled(layout: Layout, slot: Int) -> TinyRef {
 }
 
 pub inline fn decode(route: Route, tiny_ref: TinyRef) -> Int? {
+  claim (result is none) == (tiny_ref.byte >= 160)
+
   byte = Int(tiny_ref.byte)
   if byte < first_back_byte { return route.front + byte }
   if byte < second_back_byte { return route.first_back + (byte - first_back_byte) }

@@ -1,4 +1,4 @@
-import iceberg { Level, Table }
+import iceberg { Level, Packing, Table }
 import ./keys { Clash, clash, table_of_clashes }
 
 fn occupancy_after(clashes: Int) -> Text { "{table_of_clashes(clashes).occupancy}" }
@@ -27,4 +27,14 @@ test "a freed slot goes to a new key, and not to an entry that spilled" {
   for id in 200..203 { map.put(clash(id), id) }
   expect level_of(map, 200) == :front and level_of(map, 201) == :back
   expect level_of(map, 202) == :overflow
+}
+
+fn figures_of_new(capacity: Size, packing: Packing) -> Text {
+  "{Table<Int, Int>.new(capacity, 1, packing).occupancy}"
+}
+
+test figures_of_new {
+  0, :turnover       => "front 0/64, back 0/32, overflow 0/64"
+  16_320, :turnover  => "front 0/17408, back 0/2176, overflow 0/64"
+  16_320, :fill_once => "front 0/15360, back 0/1920, overflow 0/64"
 }
