@@ -38,13 +38,13 @@ fn use_every_law<K: TableKey>(edit map: Table<K, Int>, key: K) {
 // The three calls that lend a value.
 pub type Lookup<K: Owned> = get(K) | at(Handle<Int>) | follow(K, TinyRef)
 
-// Every way to change a table.
+// Every way to change a table. A list of pairs can stand for any choice of entries by `retain`.
 pub type Change<K: Owned> =
   | put(K, Int)
   | write(Lookup<K>, Int)
   | remove(K)
   | remove_at(Handle<Int>)
-  | keep_above(Int)
+  | remove_among(List<(K, Int)>)
 
 // The other claims are about calls that return. This and `read_every_way` say that they all do.
 pub fn apply<K: TableKey>(edit map: Table<K, Int>, change: Change<K>) {
@@ -56,8 +56,12 @@ pub fn apply<K: TableKey>(edit map: Table<K, Int>, change: Change<K>) {
     :write(lookup, value) => write_in_place(edit map, lookup, value)
     :remove(key) => _ = map.remove(key)
     :remove_at(handle) => _ = map.remove_at(handle)
-    :keep_above(limit) => map.retain((_, value) => value > limit)
+    :remove_among(pairs) => map.retain((key, value) => not is_among(pairs, key, value))
   }
+}
+
+fn is_among<K: TableKey>(pairs: [(K, Int)], key: K, value: Int) -> Bool {
+  pairs.any(pair => pair.0 == key and pair.1 == value)
 }
 
 pub data Stop {}
@@ -138,7 +142,7 @@ pub fn hold_and_carry_on<K: TableKey>(
       :put(_, _) | :write(_, _) => false
       :remove(other) => other == key
       :remove_at(other) => other == handle
-      :keep_above(limit) => map.at(handle) is some(value) and value <= limit
+      :remove_among(pairs) => map.at(handle) is some(value) and is_among(pairs, key, value)
     }
 
     if is_removed { break }
