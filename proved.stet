@@ -21,7 +21,7 @@ pub fn with_record_keys(edit map: Table<Cell, Int>, key: Cell) { use_every_law(e
 
 // Only the types matter here. Each law is proved for all of its arguments.
 fn use_every_law<K: TableKey>(edit map: Table<K, Int>, key: K) {
-  proof figures_are_true(map, :front)
+  proof figures_are_true(map, :front)  // This is here to have it proved for these keys too.
   tiny_ref = TinyRef { byte: 0 }
   write_in_place(edit map, :get(key), 0)
   remove_and_carry_on(edit map, key, [])

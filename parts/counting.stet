@@ -13,12 +13,6 @@ pub proof fn count_after_write<T: Exact>(
   require after == before.with_item_at(at, after[at])
   claim after[start..end].count(is_counted) - before[start..end].count(is_counted)
     == if start <= at < end { Int(is_counted(after[at])) - Int(is_counted(before[at])) } else { 0 }
-
-  if start <= at < end {
-    prove after[start..end] == before[start..end].with_item_at(at - start, after[at])
-  } else {
-    prove after[start..end] == before[start..end]
-  }
 }
 
 // Counting some of a list's items is the same as counting their positions.

@@ -195,11 +195,7 @@ inline fn Slots.serial_in(self, handle: Handle<V>) -> u64 { handle.stamp >> @num
 
 proof fn serial_fits(serial: u64, number_bits: Int) {
   require 8 <= number_bits <= 57
-  claim if serial <= u64.max_value() >> number_bits {
-    serial << number_bits <= u64.max_value()
-  } by {
-    cases number_bits
-  }
+  claim if serial <= u64.max_value() >> number_bits { serial << number_bits <= u64.max_value() }
 }
 
 // Whether a handle's slot has lost the entry with that serial, or moved on to a later one.

@@ -133,11 +133,11 @@ pub inline fn each_used<E>(tags: [Tag], visit: fn(Int) fails E) fails E {
   } except [visit]
 
   for start in 0..tags.size by 32 {
+    // Each used slot before this run has been visited once, and no other has been visited.
     invariant every slot in 0..tags.size {
       visit_slot(slot).calls.size == Int(slot < start and tags[slot] > retired)
     }
 
-    prove start + 32 <= tags.size
     run = tags[start..start + 32]
     var left = u64(masks.bitmask_x32(lane => run[lane] > retired))
     spec var done = 0
@@ -150,7 +150,6 @@ pub inline fn each_used<E>(tags: [Tag], visit: fn(Int) fails E) fails E {
         visit_slot(slot).calls.size == Int(slot < start + done and tags[slot] > retired)
       }
 
-      prove masks.first_set_bit(left) < 32 and tags[start + masks.first_set_bit(left)] > retired
       visit_slot(start + masks.first_set_bit(left), visit)
       spec done = masks.first_set_bit(left) + 1
       left = masks.clear_first_set_bit(left)
