@@ -42,7 +42,8 @@ pub type Table<K: Hashed + Equal + Owned, V: Owned> {
   // All code has to keep this, including any that edits a value in place.
   claim @is_valid()
 
-  // The exceptions only lend a value, and proved.stet has a law for them.
+  // No expired handle is revived, and no route changes. The exceptions only lend a value, and
+  // `write_in_place` in proved.stet says the same of them.
   claim every pub method except [get, at, follow] { @slots.keeps_expired(old @slots) }
   claim every pub method except [get, at, follow] {
     @capacity == old @capacity and @keeps_routes(old self)
@@ -354,6 +355,7 @@ inline fn Table.vacate(edit self, slot: Int) -> Entry<K, V> {
 
   claim every key: K { (old @slots).holds(slot, key) or @keeps_key(key, old self) }
 
+  // The entry is counted in its level's figures, so none of them can go below zero.
   prove @tags[slot] > tags.retired
   prove @occupancy.front.used >= 0 and @occupancy.back.used >= 0 and @occupancy.overflow.used >= 0
   prove @occupancy.of(@layout.level_of(slot)).slots >= 0
@@ -417,6 +419,45 @@ spec fn matches_tags(figures: LevelOccupancy, level_tags: [Tag]) -> Bool {
     and figures.slots == level_tags.count(tag => tag != tags.retired)
 }
 
+spec fn Table.has_entry_in(self, slot: Int) -> Bool {
+  0 <= slot < @slots.count() and @slots.entry(slot) is not none
+}
+
+spec fn Table.is_in_service(self, slot: Int) -> Bool {
+  0 <= slot < @slots.count() and not @slots.is_worn_out(slot)
+}
+
+spec fn Table.is_valid_slot(self, slot: Int) -> Bool {
+  if @slots.is_worn_out(slot) {
+    return @tags[slot] == tags.retired and @slots.entry(slot) is none
+  }
+
+  entry = @slots.entry(slot) else return @tags[slot] == tags.vacant
+  hash = hashing.hash_of(entry.key, @hasher)
+  @tags[slot] == tags.tag_of(hash) and @layout.route(hash).has(slot)
+}
+
+// No slot that the key may use on this level could take another entry.
+spec fn Table.is_full_for(self, key: K, level: Level) -> Bool {
+  every slot in 0..@slots.count() {
+    if @route_of(key).has(slot) and @layout.level_of(slot) == level { not @is_free(slot) }
+  }
+}
+
+spec fn Table.route_of(self, key: K) -> layout.Route {
+  @layout.route(hashing.hash_of(key, @hasher))
+}
+
+spec fn Table.is_free(self, slot: Int) -> Bool { @is_in_service(slot) and not @has_entry_in(slot) }
+
+// How many more entries the back bucket that starts at this slot could take.
+spec fn Table.room_in(self, start: Int) -> Int {
+  range_list(0, @slots.count())
+    .count(slot => start <= slot < start + layout.back_size and @is_free(slot))
+}
+
+// The code goes by the tags. These two lemmas carry its counts over to the slots themselves.
+
 // `size` and the occupancy figures are what you'd get by looking in every slot.
 pub proof fn figures_are_true<K: Hashed + Equal + Owned, V: Owned>(map: Table<K, V>, level: Level) {
   spec all = range_list(0, map.slots.count())
@@ -458,43 +499,6 @@ pub proof fn figures_are_true<K: Hashed + Equal + Owned, V: Owned>(map: Table<K,
     tag => tag != tags.retired,
     slot => map.layout.level_of(slot) == level and map.is_in_service(slot),
   )
-}
-
-spec fn Table.has_entry_in(self, slot: Int) -> Bool {
-  0 <= slot < @slots.count() and @slots.entry(slot) is not none
-}
-
-spec fn Table.is_in_service(self, slot: Int) -> Bool {
-  0 <= slot < @slots.count() and not @slots.is_worn_out(slot)
-}
-
-spec fn Table.is_valid_slot(self, slot: Int) -> Bool {
-  if @slots.is_worn_out(slot) {
-    return @tags[slot] == tags.retired and @slots.entry(slot) is none
-  }
-
-  entry = @slots.entry(slot) else return @tags[slot] == tags.vacant
-  hash = hashing.hash_of(entry.key, @hasher)
-  @tags[slot] == tags.tag_of(hash) and @layout.route(hash).has(slot)
-}
-
-// No slot that the key may use on this level could take another entry.
-spec fn Table.is_full_for(self, key: K, level: Level) -> Bool {
-  every slot in 0..@slots.count() {
-    if @route_of(key).has(slot) and @layout.level_of(slot) == level { not @is_free(slot) }
-  }
-}
-
-spec fn Table.route_of(self, key: K) -> layout.Route {
-  @layout.route(hashing.hash_of(key, @hasher))
-}
-
-spec fn Table.is_free(self, slot: Int) -> Bool { @is_in_service(slot) and not @has_entry_in(slot) }
-
-// How many more entries the back bucket that starts at this slot could take.
-spec fn Table.room_in(self, start: Int) -> Int {
-  range_list(0, @slots.count())
-    .count(slot => start <= slot < start + layout.back_size and @is_free(slot))
 }
 
 proof fn room_is_in_tags<K: Hashed + Equal + Owned, V: Owned>(map: Table<K, V>, start: Int) {
