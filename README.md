@@ -14,7 +14,7 @@ import local/iceberg { Handle, Table }
 data Person { age: Int, boss: Handle<Person>? = none }
 
 fn main() {
-  // A random seed keeps anyone from preparing keys that collide.
+  // A random seed makes it hard to prepare keys that collide.
   var staff = Table<Text, Person>.new(1000, seed: Random.bytes(8).load_le64(0))
   ann = staff.put("Ann", Person { age: 51 })
   staff.put("Bo", Person { age: 29, boss: ann })
@@ -59,7 +59,7 @@ pub Cell is Hashed {
 }
 ```
 
-The hash is keyed by the seed, but it isn't cryptographic. With the same seed and calls, a key gets the same slot on every run, though not in every version of this package.
+The hash is keyed by the seed, so keys that were chosen to collide under one seed spread out under another. But it isn't cryptographic, and makes no promise against someone who can watch where their keys land, as the order of `each` shows. With the same seed and calls, a key gets the same slot on every run, though not in every version of this package.
 
 ## Density
 
@@ -92,13 +92,34 @@ The package is tuned for bench/load.stet, which fills tables with linked records
 
 ## What's proved
 
-- An entry keeps its slot and its handle until it's removed.
-- A removed entry's handle is rejected, whatever is put or removed later.
-- A new key goes in a back bucket only if its front bucket is full, and in the overflow area only if both back buckets are full too. The function that chooses its slot prefers the back bucket with more room.
+These hold for every table, whatever has been done to it. The claims are on the methods in iceberg.stet, and those about several calls are in proved.stet.
+
+- An entry keeps its slot until it's removed. Its handle and its one-byte reference go on finding it through any series of changes.
+- A removed entry's handle is rejected, whatever is put, written or removed later.
+- A new key goes in a back bucket only if its front bucket is full, and then in the one with more room, or the first if they have the same. It goes in the overflow area only if both are full too.
 - A key finds the value that was put under it, and nothing once it's removed. Putting or removing one key doesn't change what any other key or its one-byte reference finds.
+- Writing through `get`, `at` or `follow` changes that entry's value and nothing else.
 - A key's one-byte reference finds its value, and no byte finds another key's.
-- `put` refuses only a new key, and only if `size` has reached the capacity or all of that key's slots are full. A refusal changes nothing.
+- `remove` returns the key's value, and `remove_at` the handle's key and value. `retain` removes just the entries that `keep` rejects.
+- `each` visits every entry just once, with its own handle, key and value, unless `visit` fails.
+- `handle_by` finds only a key that `is_key` accepts, and doesn't miss one that has the stand-in's hash. So a Str finds what the same Text does.
+- `size` and the occupancy figures are the true counts, and `size` never passes the capacity.
+- `put` refuses a new key with `:full` exactly when the table is at its capacity, and with `:crowded` only if all of that key's slots are taken or retired. It never refuses a key that's there already, and a refusal changes nothing.
+- A table has at most 160 more slots than the densities above allow for its capacity.
+- Once a table has been made, none of its methods panics or loops for ever, unless your own hash or closure does.
 
-Most of these are about a table whose parts agree with each other, and it's proved that `new` makes one and that every change keeps it so. The proofs are checked for Int keys and values, and those on `put` and `remove` themselves for Text keys too. They're about calls that return: indexes, sums and `size <= capacity` are checked at run time where the compiler couldn't prove them.
+### Where the proofs stop
 
-Tests also compare the table with a plain model. These are only tested: `size` and the occupancy figures; changing a value in place; `each`, `handle_by`, what `remove_at` returns and which entries `retain` picks; and how evenly keys spread, and so how rare `:crowded` is.
+- They're checked for Int values with keys of Int, Text and one record type, and in part for the records in bench/ and demo/. Other types run the same code, but it's up to you that equal keys add the same parts to their hash.
+- `each`, `retain` and `handle_by` are proved for the closures that this package passes them. For `retain`, those cover any choice of entries by key and value. `each` is proved in three steps, which a reader has to put together: the slots that it walks, the call for each slot, and what that call gives `visit`.
+- `Table.new` can still panic or run out of memory, if the capacity is too large.
+- Your own build doesn't rely on these proofs, so it keeps a few checks of indexes and sums at run time.
+
+### What's only tested
+
+- The hash. Tests check that patterned keys spread evenly, that every byte of a key and every secret from the seed counts, and that keys which crowd one seed's table don't crowd another's. So it isn't proved that `:crowded` is rare, or that collisions are hard to prepare.
+- How many removals a slot lasts before it's retired.
+- That `each` stops at the first failure, and that `retain` asks about each entry just once.
+- How a refusal and the occupancy figures are printed.
+
+Tests also compare the table with a plain model, through puts, writes in place, removals and retired slots. The times and the bytes for each slot were measured by hand, and nothing checks them.

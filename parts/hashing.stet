@@ -6,7 +6,7 @@ import type_parts { Array }
 // A hash of a table's seed and the parts of a key that have been added so far.
 pub type Hasher { state: u64, secret: Secret }
 
-// Random words that come from the seed, and keep anyone from choosing bytes that collide.
+// Random words that come from the seed, and make it hard to choose bytes that collide.
 type Secret { a: u64, b: u64, c: u64, d: u64, e: u64, f: u64, for_size: u64 }
 
 // Returns a Hasher that no part has been added to.
