@@ -25,3 +25,15 @@ test "the cells of a grid spread well" {
   expect spreads_well(0, id => (id / width, id % width))
   expect spreads_well(0, id => ((id / width) << 32) + id % width)
 }
+
+// A row of three columns, which are 16 bytes wide and each have one character.
+fn row(id: Int) -> Text {
+  [id % 16, id / 16 % 16, id / 256].map(n => "{Char(u8(48 + n))}".pad_end(16)).join("")
+}
+
+fn two_character_code(id: Int) -> Text { "{Char(u8(48 + id % 66))}{Char(u8(48 + id / 66))}" }
+
+test "texts that are every combination of a few characters spread well" {
+  expect spreads_well(47_357, row)
+  expect spreads_well(127_097, two_character_code)
+}
