@@ -108,3 +108,42 @@ test "no two of a block's words can change places unnoticed" {
   texts = List.filled_by(3.pow(6), n => List.filled_by(6, at => words[n / 3.pow(at) % 3]).join(""))
   expect all_differ(texts, each(0, 1))
 }
+
+// The three ways for a key's bytes to reach a Hasher.
+type Form = run | words | single_bytes
+
+fn hash_as(form: Form, bytes: [u8], hasher: Hasher) -> u64 {
+  match form {
+    :run => hasher.add_bytes(bytes).state
+    :words => hasher.add_each(bytes.chunks(8).map(word => word.load_le64_padded())).state
+    :single_bytes => hasher.add_each(bytes).state
+  }
+}
+
+// Takes the 1,000 keys that have three columns of this width, each starting with one of ten values.
+// Hashes them into 1,024 buckets, and counts the pairs that share one.
+fn count_shared(form: Form, width: Size, hasher: Hasher) -> Int {
+  var bytes = List.filled(3 * width, u8(0)), counts = [0; 1024], pairs = 0
+  for n in 0..1000 {
+    for column, digit in [n % 10, n / 10 % 10, n / 100] { bytes[column * width] = u8(digit) }
+    edit count = counts[Int(hash_as(form, bytes, hasher) >> 54)]
+    pairs += count
+    count += 1
+  }
+
+  pairs
+}
+
+// Random hashes give 488 pairs, give or take 22. A hash that keeps some of the grid's pattern only
+// crowds it under a rare seed, so it takes thousands to see that.
+test "a grid of keys spreads as random ones do, under each of many seeds" {
+  set_time_limit(120s)
+  form = each(Form.all)
+  width: Size = match form {
+    :run => each(1, 2, 8, 16, 24)
+    :words => each(1, 8)
+    :single_bytes => 1
+  }
+
+  for seed in 0..5000 { expect count_shared(form, width, seeded(u64(seed))) < 650 }
+}
