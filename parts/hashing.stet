@@ -87,13 +87,15 @@ inline fn Secret.mix(self, state: u64, words: [u64; 6], size: Size) -> u64 {
   (e, f) = (words[4] +% @e, words[5] +% @f)
   low = a *% b +% c *% d +% e *% f
   high = a.mul_high(b) +% c.mul_high(d) +% e.mul_high(f)
-  fold(state +% low, @for_size +% u64(size) +% high)
+  scramble(state +% low, @for_size +% u64(size) +% high)
+}
+
+inline fn Hasher.add_word(self, word: u64) -> Hasher {
+  Hasher { ..self, state: scramble(@state ^ word, 0xbf58_476d_1ce4_e5b9) }
 }
 
 // It takes two rounds. After one, keys that are a fixed step apart can crowd into a few buckets.
-inline fn Hasher.add_word(self, word: u64) -> Hasher {
-  Hasher { ..self, state: fold(fold(@state ^ word, 0xbf58_476d_1ce4_e5b9), 0x94d0_49bb_1331_11eb) }
-}
+inline fn scramble(a: u64, b: u64) -> u64 { fold(fold(a, b), 0x94d0_49bb_1331_11eb) }
 
 // Multiplies two words, and mixes the halves of their product.
 inline fn fold(a: u64, b: u64) -> u64 { a.mul_high(b) ^ (a *% b) }
