@@ -80,7 +80,8 @@ pub fn Table.new(capacity: Size, seed: u64, packing: Packing = :turnover) -> Tab
     capacity,
     size: 0,
     occupancy: occupancy.empty(buckets),
-    hasher: hashing.seeded(seed),
+    // Without the size, keys that are neighbors in a large table would share a small one's buckets.
+    hasher: hashing.seeded(seed).add(buckets.slot_count()),
     layout: buckets,
     tags: List.filled(buckets.slot_count(), tags.vacant),
     slots: Slots(buckets.slot_count()),
