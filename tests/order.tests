@@ -37,3 +37,15 @@ test "any table can be filled from the first keys of another" (shape: Shape, rat
   expect copy_of_first_keys(shape, ratio, id => id).size == shape.capacity
   expect copy_of_first_keys<Text>(shape, ratio, id => "{id}").size == shape.capacity
 }
+
+test "a full cache has room again after it drops the first quarter of its entries" {
+  var cache = Table<Int, ()>.new(10_000, seed: 77), asked = 0
+  for key in 0..10_000 { cache.put(key, ()) }
+  cache.retain((_, _) => {
+    asked += 1
+    asked > 2500
+  })
+
+  for key in 10_000..12_500 { cache.put(key, ()) }
+  expect cache.size == 10_000
+}
