@@ -1,6 +1,6 @@
 // The order of `each` and `retain` comes from the hash. Choosing entries by that order mustn't
 // leave a table with keys that crowd each other.
-import iceberg { Hashed, Packing, Table }
+import iceberg { Handle, Hashed, Packing, Table }
 
 test "the first tenth of a table fits in a smaller one with the same seed" {
   var large = Table<Int, ()>.new(10_000, seed: 77), small = Table<Int, ()>.new(1000, seed: 77)
@@ -48,4 +48,44 @@ test "a full cache has room again after it drops the first quarter of its entrie
 
   for key in 10_000..12_500 { cache.put(key, ()) }
   expect cache.size == 10_000
+}
+
+type Walk = by_each | by_retain
+
+// Removes the entries that the walk comes to from its `start`th step on, `count` of them.
+fn remove_run(edit map: Table<Int, ()>, walk: Walk, start: Int, count: Int) {
+  match walk {
+    :by_each => {
+      var handles = List<Handle<()>>()
+      map.each((handle, _, _) => handles.push(handle))
+      for handle in handles[start..start + count] { map.remove_at(handle) }
+    }
+    :by_retain => {
+      var step = -1
+      map.retain((_, _) => {
+        step += 1
+        not (start <= step < start + count)
+      })
+    }
+  }
+}
+
+type Percent = Int where 0 <= it <= 100
+
+test "a full table can go on replacing any run of the entries in its own order" (
+  capacity: Capacity,
+  seed: u64,
+  position: Percent,
+  share: Percent,
+) {
+  walk = each(Walk.all)
+  count = (capacity * max(share, 1)).ceil_div(100)
+  var map = Table<Int, ()>.new(capacity, seed)
+  for key in 0..5 * capacity {
+    if map.size == capacity {
+      remove_run(edit map, walk, (capacity - count) * position / 100, count)
+    }
+
+    expect map.put(key, ()) succeeds
+  }
 }
