@@ -300,12 +300,12 @@ pub fn Table.retain(edit self, keep: fn(K, V) -> Bool) {
     }
   }
 
-  for slot in 0..@slots.count() {
+  for pass in 0..layout.walk_step {
     invariant @is_valid() and @slots.keeps_expired(old @slots)
     invariant every handle: Handle<V> { @keeps_in_place(handle, old self) or @has_expired(handle) }
     invariant @keeps_routes(old self)
     invariant every other in 0..@slots.count() {
-      if other < slot
+      if layout.is_walked(other, pass, 0)
           and (old @slots).entry(other) is some(entry)
           and not keep(entry.key, entry.value) {
         @slots.entry(other) is none
@@ -314,8 +314,27 @@ pub fn Table.retain(edit self, keep: fn(K, V) -> Bool) {
       }
     }
 
-    is_unwanted = @slots.entry(slot) is some(entry) and not keep(entry.key, entry.value)
-    if is_unwanted { _ = @vacate(slot) }
+    for row in 0..@slots.count() / layout.walk_step {
+      invariant @is_valid() and @slots.keeps_expired(old @slots)
+      invariant every handle: Handle<V> {
+        @keeps_in_place(handle, old self) or @has_expired(handle)
+      }
+
+      invariant @keeps_routes(old self)
+      invariant every other in 0..@slots.count() {
+        if layout.is_walked(other, pass, row)
+            and (old @slots).entry(other) is some(entry)
+            and not keep(entry.key, entry.value) {
+          @slots.entry(other) is none
+        } else {
+          identical(@slots.entry(other), (old @slots).entry(other))
+        }
+      }
+
+      slot = row * layout.walk_step + pass
+      is_unwanted = @slots.entry(slot) is some(entry) and not keep(entry.key, entry.value)
+      if is_unwanted { _ = @vacate(slot) }
+    }
   }
 }
 

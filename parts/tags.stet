@@ -5,7 +5,7 @@
 // With 8 bits, one search in four would read a wrong entry from a full front bucket, and each such
 // read is a cache miss.
 import masks
-import ./layout { Home, Layout, Route, back_size, front_size, overflow_size }
+import ./layout { Home, Layout, Route, back_size, front_size, is_walked, overflow_size, walk_step }
 
 pub type Tag = u16
 
@@ -124,35 +124,26 @@ pub inline fn vacancy(tags: [Tag], route: Route, home: Home) -> Int? {
   if spare != 0 { route.overflow + masks.first_set_bit(spare) } else { none }
 }
 
-// Calls `visit` on each slot that has a key's tag, in order. Taking them from a mask saves a branch
-// that would go wrong at every vacant slot.
+// Calls `visit` on each slot that has a key's tag, in the order of a walk.
 pub inline fn each_used<E>(tags: [Tag], visit: fn(Int) fails E) fails E {
-  require tags.size % 32 == 0
+  require tags.size % walk_step == 0
   claim if succeeds {
     every slot in 0..tags.size { visit_slot(slot).calls.size == Int(tags[slot] > retired) }
   } except [visit]
 
-  for start in 0..tags.size by 32 {
-    // Each used slot before this run has been visited once, and no other has been visited.
-    invariant every slot in 0..tags.size {
-      visit_slot(slot).calls.size == Int(slot < start and tags[slot] > retired)
+  for pass in 0..walk_step {
+    // Each used slot that has been passed was visited once, and no other has been visited.
+    invariant every other in 0..tags.size {
+      visit_slot(other).calls.size == Int(is_walked(other, pass, 0) and tags[other] > retired)
     }
 
-    run = tags[start..start + 32]
-    var left = u64(masks.bitmask_x32(lane => run[lane] > retired))
-    spec var done = 0
-    while left != 0 {
-      invariant 0 <= done <= 32 and every k in 0..64 {
-        has_bit(left, k) == (done <= k < 32 and tags[start + k] > retired)
+    for row in 0..tags.size / walk_step {
+      invariant every other in 0..tags.size {
+        visit_slot(other).calls.size == Int(is_walked(other, pass, row) and tags[other] > retired)
       }
 
-      invariant every slot in 0..tags.size {
-        visit_slot(slot).calls.size == Int(slot < start + done and tags[slot] > retired)
-      }
-
-      visit_slot(start + masks.first_set_bit(left), visit)
-      spec done = masks.first_set_bit(left) + 1
-      left = masks.clear_first_set_bit(left)
+      slot = row * walk_step + pass
+      if tags[slot] > retired { visit_slot(slot, visit) }
     }
   }
 }
