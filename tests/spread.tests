@@ -37,3 +37,7 @@ test "texts that are every combination of a few characters spread well" {
   expect spreads_well(47_357, row)
   expect spreads_well(127_097, two_character_code)
 }
+
+test "short texts spread well under a seed that draws a secret of zero" {
+  expect spreads_well<Text>(2_691_343_689_449_507_777, id => "{id}")
+}
