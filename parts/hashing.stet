@@ -7,7 +7,11 @@ import type_parts { Array }
 pub type Hasher { state: u64, secret: Secret }
 
 // Random words that come from the seed, and make it hard to choose bytes that collide.
-type Secret { a: u64, b: u64, c: u64, d: u64, e: u64, f: u64, for_size: u64 }
+type Secret { a: Salt, b: Salt, c: Salt, d: Salt, e: Salt, f: Salt, for_size: Salt }
+
+// This is added to a factor. Keys are often padded with zeros, and a factor of zero would wipe out
+// the word that it's multiplied by.
+type Salt = u64 where it > 0
 
 // Returns a Hasher that no part has been added to.
 pub fn seeded(seed: u64) -> Hasher {
