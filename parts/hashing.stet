@@ -16,8 +16,8 @@ type Salt = u64 where it > 0
 // Returns a Hasher that no part has been added to.
 pub fn seeded(seed: u64) -> Hasher {
   var state = seed
-  var words = [u64(0); 8]
-  for edit word in words { word = splitmix.next(edit state) }
+  var words: [Salt; 8] = [1; 8]
+  for edit word in words { word = max(splitmix.next(edit state), 1) }
   [start, a, b, c, d, e, f, for_size] = words
   Hasher { state: start, secret: Secret { a, b, c, d, e, f, for_size } }
 }
