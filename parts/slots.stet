@@ -169,6 +169,8 @@ pub inline fn Slots.is_worn_out(self, slot: Int) -> Bool {
 }
 
 inline fn Slots.has_serials_left(self, slot: Int) -> Bool {
+  require 0 <= slot < @count()
+
   @is_counting() or @cells[slot].serial() < @last_serial
 }
 
@@ -183,6 +185,7 @@ inline fn Slots.serial(self, slot: Int) -> Serial {
 }
 
 inline fn Slots.handle_for(self, slot: Int, serial: Serial) -> Handle<V> {
+  require serial <= @last_serial
   claim if 0 <= slot < @count() { @slot_in(result) == slot and @serial_in(result) == serial }
 
   proof serial_fits(serial, @number_bits)
