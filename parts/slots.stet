@@ -43,7 +43,7 @@ pub type Slots<K: Owned, V: Owned> {
   counter_end: u32,
 }
   claim @number_mask == (u64(1) << @number_bits) - 1 and @cells.size <= @number_mask
-  claim @last_serial == u64.max_value() >> @number_bits and @counter_end <= @last_serial
+  claim @last_serial == u64.max_value() >> @number_bits and @counter_end <= @last_serial / 256
   claim every cell in @cells {
     cell.serial() <= if @counter < @counter_end { u64(@counter) } else { @last_serial }
   }
@@ -51,6 +51,10 @@ pub type Slots<K: Owned, V: Owned> {
 pub fn Slots.new(count: Size) -> Slots<K, V> {
   claim result.count() == count
   claim every slot in 0..count { result.entry(slot) is none and not result.is_worn_out(slot) }
+
+  // Each slot starts with all the serials that fit beside its number.
+  claim result.number_mask <= max(255, 2 * count)
+  claim every cell in result.cells { cell.serial() == 0 }
 
   number_bits = max(8, u64(count).bit_width())
   last_serial = u64.max_value() >> number_bits
@@ -119,8 +123,13 @@ pub inline fn Slots.fill(edit self, slot: Int, take entry: Entry<K, V>) -> ignor
   claim result == @handle(slot) and @locate(result) == slot
   claim identical(@cells[slot].entry, some(old entry))
 
-  // A slot that counts for itself spends one serial on each entry.
-  claim if not (old self).is_counting() { @serial(slot) == (old self).serial(slot) + 1 }
+  // Beyond the counter's share, a slot spends one serial on each entry.
+  claim if (old self).is_counting() {
+    @serial(slot) <= @counter_end
+  } else {
+    @serial(slot) == (old self).serial(slot) + 1
+  }
+
   claim @keeps_others(slot, old self)
   claim every handle: Handle<V> {
     if (old self).locate(handle) is some(other) and other != slot { @locate(handle) == other }
@@ -149,7 +158,7 @@ pub inline fn Slots.vacate(edit self, slot: Int) -> Entry<K, V> {
   require 0 <= slot < @count()
   claim @entry(slot) is none and identical(some(result), old @cells[slot].entry)
   claim @keeps_others(slot, old self)
-  claim @has_expired((old self).handle(slot))
+  claim @has_expired((old self).handle(slot)) and @serial(slot) == (old self).serial(slot)
   claim every handle: Handle<V> {
     if (old self).locate(handle) is some(other) and other != slot { @locate(handle) == other }
   }
