@@ -14,6 +14,31 @@ test "different keys of each kind get different hashes" {
   expect all_differ([[1, 2], [2, 1], [1, 1], [2, 2]], seed)
 }
 
+// Whether zero and each of the numbers with one bit set get different hashes, as keys of type K.
+fn every_bit_counts<K: Hashed + Owned + Copy>(bits: Size, key_of: fn(u64) -> K) -> Bool {
+  all_differ(List.filled_by(bits, bit => key_of(u64(1) << bit)) + [key_of(0)], 1)
+}
+
+test "every bit of a number or a Char counts" {
+  expect every_bit_counts(8, n => u8(n)) and every_bit_counts(8, n => i8.wrap(n))
+  expect every_bit_counts(16, n => u16(n)) and every_bit_counts(16, n => i16.wrap(n))
+  expect every_bit_counts(32, n => u32(n)) and every_bit_counts(32, n => i32.wrap(n))
+  expect every_bit_counts(64, n => n) and every_bit_counts(64, n => Int.wrap(n))
+  expect every_bit_counts(21, n => Char.of(u32(n)) else panic("each power of two is a Char"))
+}
+
+test "every item of a list or an array counts" {
+  expect all_differ(List.filled_by(300, at => List.filled_by(300, n => n == at)), 1)
+  expect all_differ(
+    List.filled_by(300, at => {
+      var flags = [false; 300]
+      flags[at] = true
+      flags
+    }),
+    1,
+  )
+}
+
 test "it matters where one part ends and the next begins" {
   expect all_differ<(Text, Text)>([("a", "bc"), ("ab", "c"), ("abc", ""), ("", "abc")], 7)
   expect all_differ<(List<Int>, List<Int>)>([([1], [2, 3]), ([1, 2], [3]), ([], [1, 2, 3])], 7)

@@ -44,3 +44,11 @@ test "the keys of one front bucket use every pair of back buckets" {
 test "the largest capacity has a route, though it has more than 2^56 slots" {
   expect Layout(1 << 56, each(Packing.all)).route(1).overflow > 1 << 56
 }
+
+test "a huge table uses all of its buckets, and not just a few million" {
+  layout = Layout(1 << 36, :turnover)  // Each half of the back has over 2^28 buckets.
+  routes = List.filled_by(50_000, n => layout.route(splitmix.mix(u64(n))))
+  expect Set.of(routes.map(route => route.front)).size > 49_970
+  expect Set.of(routes.map(route => route.first_back)).size > 49_970
+  expect Set.of(routes.map(route => route.second_back)).size > 49_970
+}

@@ -75,3 +75,7 @@ test "no key's tag means vacant or retired" {
   tag = tag_of(each(0, 1, 2, 0x1_0000, 0x1_0001))
   expect tag != vacant and tag != retired
 }
+
+test "a tag has 15 of the hash's low bits" {
+  expect Set.of(List.filled_by(1 << 16, hash => tag_of(u64(hash)))).size == 1 << 15
+}

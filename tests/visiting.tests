@@ -1,3 +1,4 @@
+import iceberg { Table }
 import ./keys { clash, table_of_clashes }
 
 test "each visits every level's entries once" {
@@ -40,4 +41,12 @@ test "each can be called inside each" {
   var pairs = 0
   map.each((_, _, _) => map.each((_, _, _) => { pairs += 1 }))
   expect pairs == 25
+}
+
+test "each and retain reach every entry of a large table" {
+  var map = Table<Int, ()>.new(300_000, seed: 1), visits = List.filled(300_000, 0)
+  for key in 0..300_000 { map.put(key, ()) }
+  map.retain((key, _) => key % 2 == 1)
+  map.each((_, key, _) => { visits[key] += 1 })
+  expect visits == List.filled_by(300_000, key => key % 2)
 }
