@@ -3,6 +3,9 @@
 ## Open questions
 - **May a key be refused below capacity?** A one-byte reference can name at most 256 slots for a key, and no entry may move, so all of a key's slots can be taken while the table has room elsewhere. The spec doesn't say what happens then. Here `put` fails with `:crowded`, and tables are sized to make that very unlikely.
 - **How dense is "dense"?** The spec gives no figure. Entries that come and go need more slack than those that are put in once, so the caller chooses: 83% of the slots by default, or 94%.
+- **Should a handle be rejected by another table?** The spec only speaks of removed entries. Here a handle may find an unrelated entry in another table with the same type of value, or in an earlier copy of its own. Mixing the seed into each handle would catch nearly all mix-ups between tables with different seeds, for one more operation in each use. It wouldn't help with copies.
+- **Must the table stand up to someone who watches it?** The hash is keyed but not cryptographic, and the order of `each` and the one-byte references show where keys land. Someone who sees those could pick keys that get others refused. A cryptographic hash would be slower, and wouldn't hide where a key landed.
+- **Should a handle work as a key?** It can be a Map's key, but not a Table's, so a table of links can't be keyed by pairs of handles. Only this package can add that.
 
 ## Rules that must always hold
 1. An entry keeps its slot until it's removed, so its handle and its one-byte reference go on finding it.
@@ -18,4 +21,6 @@
 - A reference's byte is always below 160. Larger ones find nothing.
 - When a key's two back buckets have equal room, it goes in the first.
 - A slot is retired once it has used up its handles, which takes nearly 2^43 removals in a table of a million entries. It then counts as full, and leaves the occupancy figures.
+- A refused `put` drops the key and the value that it took, even a value that can't be copied.
+- A key that isn't equal to itself, such as one that holds a NaN, is a new key each time that it's put. No lookup by key finds it.
 - A table of capacity 0 is allowed, and refuses every key. Even that one has 160 slots.

@@ -45,7 +45,7 @@ demo/main.stet is a longer example: `stet build demo/main.stet -o tmp/demo && tm
 | `each(visit)`, `retain(keep)` | Visit or filter all the entries. |
 | `size`, `capacity`, `occupancy` | `occupancy.front`, `.back` and `.overflow` each have `used` and `slots`. |
 
-`get`, `at` and `follow` let you change the value in place. A handle belongs to the table that it came from, and in another table it may find an unrelated entry.
+`get`, `at` and `follow` let you change the value in place. A handle belongs to the table that it came from, and in another table it may find an unrelated entry. An earlier copy of its table counts as another, so if you go back to one, drop the handles that were made since.
 
 Keys can be integers of up to 64 bits, Bools, Chars and Texts, and pairs, arrays and Lists of keys. For a type of your own, list its parts:
 
@@ -59,7 +59,7 @@ pub Cell is Hashed {
 }
 ```
 
-The hash is keyed by the seed, so keys that were chosen to collide under one seed spread out under another. But it isn't cryptographic, and makes no promise against someone who can watch where their keys land, as the order of `each` shows. With the same seed and calls, a key gets the same slot on every run, though not in every version of this package.
+The hash is keyed by the seed, so keys that were chosen to collide under one seed spread out under another. But it isn't cryptographic, and makes no promise against someone who can watch where their keys land, as the order of `each` and the one-byte references show. With the same capacity, packing, seed and calls, a key gets the same slot on every run, though not in every version of this package.
 
 ## Density
 
@@ -70,7 +70,14 @@ The hash is keyed by the seed, so keys that were chosen to collide under one see
 
 A slot costs at most 10 bytes beside its key and value, apart from padding.
 
-A key has only 160 slots to choose from, so `put` can fail with `:crowded` below capacity. Expect that only if many keys hash alike, if a nearly full `:fill_once` table has heavy turnover, or if you choose what to remove by its level. bench/turnover.stet keeps full tables under four workloads, and with ten million entries none of them even reached the overflow area.
+A key has only 160 slots to choose from, so `put` can fail with `:crowded` below capacity. These are the known causes:
+
+- Many keys hash alike.
+- A nearly full `:fill_once` table has turnover. Replacing a seventh of its entries can be enough.
+- You choose what to remove by its level.
+- You gather the first few entries of many tables into one, and they all have the same size and seed. So give each table its own seed.
+
+bench/turnover.stet keeps full tables under four workloads, and with ten million entries none of them even reached the overflow area.
 
 ## Speed
 
@@ -89,6 +96,8 @@ The package is tuned for bench/load.stet, which fills tables with linked records
 | One of 10 million entries, with Int keys | 5.5 | 34 |
 | One of 1 million, with Text keys of 10 to 40 bytes | 1.7 | 58, and the key's text |
 | 500 of 20,000, with Int keys | 0.5 | 34 |
+
+`each` and `retain` make 16 passes over the table, so that a cache can drop the first entries that they come to without crowding the rest. In the largest of those tables, `each` takes about 20 ns an entry.
 
 ## What's proved
 
@@ -111,14 +120,15 @@ These hold for every table, whatever has been done to it. The claims are on the 
 ### Where the proofs stop
 
 - They're checked for Int values with keys of Int, Text and one record type, and in part for the records in bench/ and demo/. Other types run the same code, but it's up to you that equal keys add the same parts to their hash.
-- `each`, `retain` and `handle_by` are proved for the closures that this package passes them. For `retain`, those cover any choice of entries by key and value. `each` is proved in three steps, which a reader has to put together: the slots that it walks, the call for each slot, and what that call gives `visit`.
+- `each`, `retain` and `handle_by` are proved for the closures that this package passes them. For `retain`, those cover any choice of entries by key and value. `each` is proved in three steps, which a reader has to put together: the slots that it walks, the call for each slot, and that call's arguments. The two one-line helpers that join the steps and call `visit` are only tested.
 - `Table.new` can still panic or run out of memory, if the capacity is too large.
-- Your own build doesn't rely on these proofs, so it keeps a few checks of indexes and sums at run time.
+- Your own build doesn't rely on these proofs, so it keeps a few checks of indexes and sums at run time. If your program says `must not panic`, it proves those for itself, as test/importer.sh does.
 
 ### What's only tested
 
-- The hash. Tests check that patterned keys spread evenly, that every byte of a key and every secret from the seed counts, and that keys which crowd one seed's table don't crowd another's. So it isn't proved that `:crowded` is rare, or that collisions are hard to prepare.
-- How many removals a slot lasts before it's retired.
+- The hash. Tests check that patterned keys spread evenly under thousands of seeds, that every byte of a key and every secret from the seed counts, and that keys which are close in one table don't crowd one with another seed or size. So it isn't proved that `:crowded` is rare, or that collisions are hard to prepare.
+- That a full table can go on replacing entries that are chosen by the order of `each` or `retain`.
+- How many removals a slot lasts before it's retired. It's proved how many handles a slot starts with, and what putting or removing an entry uses up, but not the total.
 - That `each` stops at the first failure, and that `retain` asks about each entry just once.
 - How a refusal and the occupancy figures are printed.
 
