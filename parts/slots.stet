@@ -194,7 +194,7 @@ inline fn Slots.serial(self, slot: Int) -> Serial {
 }
 
 inline fn Slots.handle_for(self, slot: Int, serial: Serial) -> Handle<V> {
-  proved require serial <= @last_serial
+  require serial <= u64.max_value() >> @number_bits
   claim if 0 <= slot < @count() { @slot_in(result) == slot and @serial_in(result) == serial }
 
   proof serial_fits(serial, @number_bits)
