@@ -1,0 +1,65 @@
+// A table rejects the handles of any table that was made with another seed, capacity or packing.
+import iceberg { Handle, Packing, Table }
+
+test "Ann's handle in staff doesn't find Bo in guests" {
+  var staff = Table<Text, Int>.new(50, seed: 1), guests = Table<Text, Int>.new(50, seed: 6)
+  ann = staff.put("Ann", 51)
+  guests.put("Bo", 29)
+
+  expect guests.at(ann) is none and guests.key_at(ann) is none and guests.level_at(ann) is none
+  expect guests.remove_at(ann) is none
+  expect guests.size == 1 and guests.get("Bo") == 29
+  expect staff.at(ann) == 51
+}
+
+// A table that's filled with consecutive keys.
+fn filled(
+  capacity: Size,
+  seed: u64,
+  packing: Packing,
+  keys: Size,
+  first_key: Int = 0,
+) -> Table<Int, Int> {
+  var map = Table<Int, Int>.new(capacity, seed, packing)
+  for key in first_key..first_key + keys { map.put(key, key) }
+  map
+}
+
+fn handles_of(map: Table<Int, Int>) -> List<Handle<Int>> {
+  var handles = List<Handle<Int>>()
+  map.each((handle, _, _) => handles.push(handle))
+  handles
+}
+
+fn count_accepted(map: Table<Int, Int>, from: Table<Int, Int>) -> Int {
+  handles_of(from).count(handle => map.at(handle) is not none)
+}
+
+test "tables whose capacities differ by one reject each other's handles" {
+  first = filled(1000, seed: 7, packing: :turnover, keys: 1000)
+  second = filled(1001, seed: 7, packing: :turnover, keys: 1000)
+  expect count_accepted(second, from: first) == 0 and count_accepted(first, from: second) == 0
+}
+
+test "tables that differ only in their packing reject each other's handles" {
+  first = filled(50, seed: 7, packing: :turnover, keys: 50)
+  second = filled(50, seed: 7, packing: :fill_once, keys: 50)
+  expect count_accepted(second, from: first) == 0 and count_accepted(first, from: second) == 0
+}
+
+test "no handle is accepted in 1,000 pairs of full tables whose seeds are neighbors" {
+  for s in 0..1000 {
+    first = filled(1000, seed: u64(2 * s), packing: :turnover, keys: 1000)
+    second =
+      filled(1000, seed: u64(2 * s + 1), packing: :turnover, keys: 1000, first_key: 1_000_000)
+    expect count_accepted(second, from: first) == 0
+  }
+}
+
+test "a copy accepts the handles that were good when it was copied" {
+  var staff = Table<Text, Int>.new(50, seed: 1)
+  ann = staff.put("Ann", 51)
+  snapshot = copy staff
+  staff.remove("Ann")
+  expect staff.at(ann) is none and snapshot.at(ann) == 51
+}
