@@ -225,3 +225,31 @@ test "keys that were chosen to crowd one seed's table don't crowd another's" {
   expect count_spills(1, seed, id => id) == expected
   expect count_spills<Text>(1, seed, id => "{padding}{id}") == expected
 }
+
+type Neighbor = next_seed | seed_bit | next_capacity | other_packing
+
+// The `n`th pair of empty tables that differ in just that way.
+fn neighbors(neighbor: Neighbor, n: Size) -> (Table<Int, ()>, Table<Int, ()>) {
+  seed = u64(n)
+  match neighbor {
+    :next_seed => (Table.new(50, seed), Table.new(50, seed + 1))
+    :seed_bit => (Table.new(50, seed), Table.new(50, seed ^ (u64(1) << (11 + n % 53))))
+    :next_capacity => (Table.new(n, 7), Table.new(n + 1, 7))
+    :other_packing => (Table.new(n % 50, seed / 50), Table.new(n % 50, seed / 50, :fill_once))
+  }
+}
+
+// No test could see odds of one in 2^64, but it can see whether all 64 bits go toward them. Random
+// bits would differ in 1,000 of the pairs, give or take 22.
+test "neighboring tables' handles for one slot and serial differ as random bytes would" {
+  neighbor = each(Neighbor.all)
+  differences = List.filled_by(2000, n => {
+    (first, second) = neighbors(neighbor, n)
+    slots.stamp_of(first.slots.handle(0)) ^ slots.stamp_of(second.slots.handle(0))
+  })
+
+  expect Set.of(differences).size == 2000
+  for bit in 0..64 {
+    expect 900 < differences.count(difference => (difference >> bit) & 1 == 1) < 1100
+  }
+}

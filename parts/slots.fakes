@@ -8,3 +8,6 @@ pub fn skip_to_last_use<K: Owned, V: Owned>(edit slots: Slots<K, V>, slot: Int) 
   skip_to_counter_end(edit slots, 0)
   slots.cells[slot].set_serial(slots.last_serial - 1)
 }
+
+// The eight bytes of a handle.
+pub fn stamp_of<V>(handle: Handle<V>) -> u64 { handle.stamp }

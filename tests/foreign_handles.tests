@@ -63,3 +63,65 @@ test "a copy accepts the handles that were good when it was copied" {
   staff.remove("Ann")
   expect staff.at(ann) is none and snapshot.at(ann) == 51
 }
+
+type Capacity = Int where 0 <= it <= 500
+
+data Shape { capacity: Capacity, seed: u64, packing: Packing }
+
+// Puts `puts` keys in a new table, dropping the oldest whenever it's half full. Returns the table
+// and every handle that it gave out.
+fn used(shape: Shape, puts: Int) -> (Table<Int, Int>, List<Handle<Int>>) {
+  var map = Table<Int, Int>.new(shape.capacity, shape.seed, shape.packing)
+  var handles = List<Handle<Int>>()
+  if shape.capacity == 0 { return (map, handles) }
+
+  for key in 0..puts {
+    map.remove(key - shape.capacity.ceil_div(2))
+    handles.push(map.put(key, key))
+  }
+
+  (map, handles)
+}
+
+test "a table rejects every handle of one that differs in any way, and stays as it was" (
+  ours: Shape,
+  other: Shape,
+  puts: u8,
+) {
+  theirs = Shape {
+    capacity: each(ours.capacity, other.capacity),
+    seed: each(ours.seed, other.seed),
+    packing: each(Packing.all),
+  }
+
+  if theirs == ours { return }
+  (before, own_handles) = used(ours, 4 * Int(puts) + 1)
+  var map = copy before
+  for handle in used(theirs, 4 * Int(puts) + 1).1 {
+    expect map.at(handle) is none and map.key_at(handle) is none and map.level_at(handle) is none
+    expect map.remove_at(handle) is none
+  }
+
+  expect map.size == before.size and map.occupancy == before.occupancy
+  expect own_handles.all(handle => map.at(handle) == before.at(handle))
+}
+
+// One difference mustn't make up for another, as a higher seed might for a lower capacity.
+test "no two of a grid of neighboring tables accept each other's handles" {
+  first_seed: u64 = each(0, u64.max_value() - 7)
+  var tables = List<Table<Int, Int>>()
+  for step in 0..8 {
+    for capacity in 50..66 {
+      for packing in Packing.all {
+        tables.push(filled(capacity, first_seed + u64(step), packing, keys: 50))
+      }
+    }
+  }
+
+  for i, owner in tables {
+    handles = handles_of(owner)
+    for j, map in tables {
+      expect handles.count(handle => map.at(handle) is not none) == if i == j { 50 } else { 0 }
+    }
+  }
+}
