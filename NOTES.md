@@ -3,7 +3,6 @@
 ## Open questions
 - **May a key be refused below capacity?** A one-byte reference can name at most 256 slots for a key, and no entry may move, so all of a key's slots can be taken while the table has room elsewhere. The spec doesn't say what happens then. Here `put` fails with `:crowded`, and tables are sized to make that very unlikely.
 - **How dense is "dense"?** The spec gives no figure. Entries that come and go need more slack than those that are put in once, so the caller chooses: 83% of the slots by default, or 94%.
-- **Should a handle be rejected by another table?** The spec only speaks of removed entries. Here a handle may find an unrelated entry in another table with the same type of value, or in an earlier copy of its own. Mixing the seed into each handle would catch nearly all mix-ups between tables with different seeds, for one more operation in each use. It wouldn't help with copies.
 - **Must the table stand up to someone who watches it?** The hash is keyed but not cryptographic, and the order of `each` and the one-byte references show where keys land. Someone who sees those could pick keys that get others refused. A cryptographic hash would be slower, and wouldn't hide where a key landed.
 - **Should a handle work as a key?** It can be a Map's key, but not a Table's, so a table of links can't be keyed by pairs of handles. Only this package can add that.
 
@@ -15,6 +14,7 @@
 5. A one-byte reference never finds another key's entry.
 6. A table never holds more than its capacity, and a refused `put` changes nothing.
 7. The occupancy figures are the true counts for each level.
+8. A handle from a table with another seed, capacity or packing never reads, changes or removes an entry, short of the odds that eight random bytes would. That goes for neighboring seeds and capacities too.
 
 ## Other rules
 - A one-byte reference isn't checked as a handle is. If its key is removed and put back, it finds the new entry if that has the same slot, and otherwise nothing.

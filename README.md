@@ -40,12 +40,18 @@ demo/main.stet is a longer example: `stet build demo/main.stet -o tmp/demo && tm
 | `put(key, value)` | Stores or replaces a value, and returns the entry's handle. Fails with `:full` or `:crowded`. |
 | `get(key)`, `has(key)`, `remove(key)` | Work as a Map's do. |
 | `handle_of(key)` | Returns a checked handle. `handle_by(word, key => key == word)` takes a Str without copying it. |
-| `at(handle)`, `key_at`, `level_at`, `remove_at` | Reach an entry with no hashing, or return none if it has been removed. |
+| `at(handle)`, `key_at`, `level_at`, `remove_at` | Reach an entry with no hashing, or return none if it has been removed or the handle is another table's. |
 | `tiny_ref_of(key)`, `follow(key, tiny_ref)` | Make and use a one-byte reference, which skips the search. |
 | `each(visit)`, `retain(keep)` | Visit or filter all the entries. |
 | `size`, `capacity`, `occupancy` | `occupancy.front`, `.back` and `.overflow` each have `used` and `slots`. |
 
-`get`, `at` and `follow` let you change the value in place. A handle belongs to the table that it came from, and in another table it may find an unrelated entry. An earlier copy of its table counts as another, so if you go back to one, drop the handles that were made since.
+`get`, `at` and `follow` let you change the value in place.
+
+A table rejects a handle from any table that was made with another seed, capacity or packing, and nothing changes. That has these limits:
+
+- Eight bytes can't make it certain. A table of n entries accepts such a handle about as often as eight random bytes, which is n times in 2^64. For a million entries, that's once in 18 trillion. The chance is drawn when the two tables are made, so a pair that's unlucky with one handle may be with many.
+- Tables with the same seed, capacity and packing aren't told apart, and one's handle may find an unrelated entry in the other. So give each table its own seed.
+- A copy of a table goes on accepting the handles that were good when it was copied. A handle that either makes later may find an unrelated entry in the other, so if you go back to a copy, drop the handles that were made since.
 
 Keys can be integers of up to 64 bits, Bools, Chars and Texts, and pairs, arrays and Lists of keys. For a type of your own, list its parts:
 
@@ -128,6 +134,7 @@ These hold for every table, whatever has been done to it. The claims are on the 
 ### What's only tested
 
 - The hash. Tests check that patterned keys spread evenly under thousands of seeds, that every byte of a key and every secret from the seed counts, and that keys which are close in one table don't crowd one with another seed or size. So it isn't proved that `:crowded` is rare, or that collisions are hard to prepare.
+- That another table's handle is rejected, and the odds of that. Tests try drawn pairs of tables and neighboring ones, and check that their handles differ in all 64 bits as random bytes would.
 - That a full table can go on replacing entries that are chosen by the order of `each` or `retain`.
 - How many removals a slot lasts before it's retired. It's proved how many handles a slot starts with, and what putting or removing an entry uses up, but not the total.
 - That `each` stops at the first failure, and that `retain` asks about each entry just once.

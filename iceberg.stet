@@ -75,16 +75,18 @@ pub fn Table.new(capacity: Size, seed: u64, packing: Packing = :turnover) -> Tab
   claim every key: K { result.get(key) is none }
 
   buckets = Layout(capacity, packing)
+  seeded = hashing.seeded(seed)
 
   Table {
     capacity,
     size: 0,
     occupancy: occupancy.empty(buckets),
     // Without the size, keys that are neighbors in a large table would share a small one's buckets.
-    hasher: hashing.seeded(seed).add(buckets.slot_count()),
+    hasher: seeded.add(buckets.slot_count()),
     layout: buckets,
     tags: List.filled(buckets.slot_count(), tags.vacant),
-    slots: Slots(buckets.slot_count()),
+    // The layout wouldn't do for the mark, since several capacities and packings share each one.
+    slots: Slots(buckets.slot_count(), mark: hashing.hash_of((capacity, Int(packing)), seeded)),
     latest_slot: 0,
   }
 }
@@ -198,7 +200,8 @@ pub fn Table.handle_by(self, stand_in: any Hashed, is_key: pure fn(K) -> Bool) -
   @slots.handle(try found)
 }
 
-// Like `get`, but by a handle, with no hashing. Returns none if the entry has been removed.
+// Like `get`, but by a handle, with no hashing. Returns none if the entry has been removed, or if
+// the handle is from a table with another seed, capacity or packing.
 pub fn Table.at(self, handle: Handle<V>) -> edit V? { @slots.value(try @slots.locate(handle)) }
 
 pub fn Table.key_at(self, handle: Handle<V>) -> read K? {
@@ -209,7 +212,7 @@ pub fn Table.level_at(self, handle: Handle<V>) -> Level? {
   @layout.level_of(try @slots.locate(handle))
 }
 
-// Removes a handle's entry and returns it, or returns none if it had been removed already.
+// Removes a handle's entry and returns it, or returns none if `at` would.
 pub inline fn Table.remove_at(edit self, handle: Handle<V>) -> ignorable Entry<K, V>? {
   claim never panics
   claim (result is none) == ((old self).at(handle) is none)

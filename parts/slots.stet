@@ -8,9 +8,13 @@
 // At first the serials come from one counter for the whole row, so filling a slot doesn't have to
 // wait to read it. That would wear all the slots out together, so the counter stops early on. From
 // then on each slot counts for itself.
+//
+// Every row has the same numbers and serials, so a handle is XORed with a random word, its row's
+// mark. A row with another mark reads it as random bytes. That takes no bits from the serial.
 
-// Refers to an entry whose value is a V, in eight bytes. Use it only with the table that it came
-// from, or a later copy of that table. In any other, it may find an unrelated entry.
+// Refers to an entry whose value is a V, in eight bytes. A table with another seed, capacity or
+// packing rejects it, as surely as it would eight random bytes. One that has all three the same may
+// take it for one of its own.
 pub type Handle<V> { stamp: u64 }
 
 Handle is Equal
@@ -36,6 +40,7 @@ inline fn Cell.set_serial(edit self, serial: Serial) {
 
 pub type Slots<K: Owned, V: Owned> {
   cells: List<Cell<K, V>>,
+  mark: u64,
   number_bits: Int where 8 <= it <= 57,
   number_mask: u64 where it < 1 << 57,
   last_serial: Serial,
@@ -48,7 +53,7 @@ pub type Slots<K: Owned, V: Owned> {
     cell.serial() <= if @counter < @counter_end { u64(@counter) } else { @last_serial }
   }
 
-pub fn Slots.new(count: Size) -> Slots<K, V> {
+pub fn Slots.new(count: Size, mark: u64) -> Slots<K, V> {
   claim result.count() == count
   claim every slot in 0..count { result.entry(slot) is none and not result.is_worn_out(slot) }
 
@@ -61,6 +66,7 @@ pub fn Slots.new(count: Size) -> Slots<K, V> {
 
   Slots {
     cells: List.filled_by(count, _ => Cell {}),
+    mark,
     number_bits,
     number_mask: (u64(1) << number_bits) - 1,
     last_serial,
@@ -100,7 +106,7 @@ pub inline fn Slots.handle(self, slot: Int) -> Handle<V> {
   @handle_for(slot, @serial(slot))
 }
 
-// Returns the slot of a handle's entry, or none if the entry has been removed.
+// Returns the slot of a handle's entry, or none if it has been removed or is another row's.
 pub inline fn Slots.locate(self, handle: Handle<V>) -> Int? {
   claim if @has_expired(handle) { result is none }
   claim every slot in 0..@count() {
@@ -198,12 +204,14 @@ inline fn Slots.handle_for(self, slot: Int, serial: Serial) -> Handle<V> {
   claim if 0 <= slot < @count() { @slot_in(result) == slot and @serial_in(result) == serial }
 
   proof serial_fits(serial, @number_bits)
-  Handle { stamp: (serial << @number_bits) | u64(slot) }
+  Handle { stamp: ((serial << @number_bits) | u64(slot)) ^ @mark }
 }
 
-inline fn Slots.slot_in(self, handle: Handle<V>) -> Int { Int(handle.stamp & @number_mask) }
+inline fn Slots.slot_in(self, handle: Handle<V>) -> Int {
+  Int((handle.stamp ^ @mark) & @number_mask)
+}
 
-inline fn Slots.serial_in(self, handle: Handle<V>) -> u64 { handle.stamp >> @number_bits }
+inline fn Slots.serial_in(self, handle: Handle<V>) -> u64 { (handle.stamp ^ @mark) >> @number_bits }
 
 proof fn serial_fits(serial: u64, number_bits: Int) {
   require 8 <= number_bits <= 57
