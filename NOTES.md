@@ -1,14 +1,11 @@
 # Notes
 
 ## Open questions
-- **May a key be refused below capacity?** A one-byte reference can name at most 256 slots for a key, and no entry may move, so all of a key's slots can be taken while the table has room elsewhere. The spec doesn't say what happens then. Here `put` fails with `:crowded`, and tables are sized to make that very unlikely.
-- **How dense is "dense"?** The spec gives no figure. Entries that come and go need more slack than those that are put in once, so the caller chooses: 83% of the slots by default, or 94%.
-- **Must the table stand up to someone who watches it?** The hash is keyed but not cryptographic, and the order of `each` and the one-byte references show where keys land. Someone who sees those could pick keys that get others refused. A cryptographic hash would be slower, and wouldn't hide where a key landed.
-- **Should a handle work as a key?** It can be a Map's key, but not a Table's, so a table of links can't be keyed by pairs of handles. Only this package can add that.
+None.
 
 ## Rules that must always hold
 1. An entry keeps its slot until it's removed, so its handle and its one-byte reference go on finding it.
-2. A handle to a removed entry is rejected for ever, even after another key takes its slot.
+2. In its own table, a handle to a removed entry is rejected for ever, even after another key takes its slot.
 3. A back bucket is used only when the key's front bucket is full at insertion, and then it's the emptier of the two. The overflow area is used only when those are full too.
 4. A key finds the value that was last put under it, until it's removed.
 5. A one-byte reference never finds another key's entry.
@@ -17,6 +14,10 @@
 8. A handle from a table with another seed, capacity or packing never reads, changes or removes an entry, short of the odds that eight random bytes would. That goes for neighboring seeds and capacities too.
 
 ## Other rules
+- The owner has settled that a key may be refused as `:crowded` below capacity, when all of its slots are taken or retired.
+- The owner has settled that the two densities, 83% and 94%, are right.
+- The owner has settled that the table needn't stand up to someone who watches where keys land. README.md has to keep its warning of that, and its warning about a float in a key.
+- Any handle can be a key or a part of one, whatever its table holds. Two handles are the same key just when they're equal, and handles and pairs of them spread over the buckets as well as other keys do.
 - A one-byte reference isn't checked as a handle is. If its key is removed and put back, it finds the new entry if that has the same slot, and otherwise nothing.
 - A reference's byte is always below 160. Larger ones find nothing.
 - When a key's two back buckets have equal room, it goes in the first.
