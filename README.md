@@ -53,7 +53,7 @@ A table rejects a handle from any table that was made with another seed, capacit
 - Tables with the same seed, capacity and packing aren't told apart, and one's handle may find an unrelated entry in the other. So give each table its own seed.
 - A copy of a table goes on accepting the handles that were good when it was copied. A handle that either makes later may find an unrelated entry in the other, so if you go back to a copy, drop the handles that were made since.
 
-Keys can be integers of up to 64 bits, Bools, Chars and Texts, and pairs, arrays and Lists of keys. For a type of your own, list its parts:
+Keys can be integers of up to 64 bits, Bools, Chars, Texts and handles, and pairs, arrays and Lists of keys. For a type of your own, list its parts:
 
 ```stet
 import local/iceberg { Hashed, Hasher }
@@ -64,6 +64,8 @@ pub Cell is Hashed {
   fn hash(self, hasher: Hasher) -> Hasher { hasher.add(@sheet).add(@row) }
 }
 ```
+
+So `Table<(Handle<Person>, Handle<Person>), Int>` is a table of links between people. Two handles are the same key just when they're equal. Removing an entry doesn't remove or disturb a key that holds its handle, and the handle of a later entry in that slot is another key.
 
 The hash is keyed by the seed, so keys that were chosen to collide under one seed spread out under another. But it isn't cryptographic, and makes no promise against someone who can watch where their keys land, as the order of `each` and the one-byte references show. With the same capacity, packing, seed and calls, a key gets the same slot on every run, though not in every version of this package.
 

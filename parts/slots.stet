@@ -11,6 +11,7 @@
 //
 // Every row has the same numbers and serials, so a handle is XORed with a random word, its row's
 // mark. A row with another mark reads it as random bytes. That takes no bits from the serial.
+import ./hashing { Hashed, Hasher }
 
 // Refers to an entry whose value is a V, in eight bytes. A table with another seed, capacity or
 // packing rejects it, as surely as it would eight random bytes. One that has all three the same may
@@ -18,6 +19,10 @@
 pub type Handle<V> { stamp: u64 }
 
 Handle is Equal
+
+pub Handle<V> is Hashed {
+  fn hash(self, hasher: Hasher) -> Hasher { hasher.add(@stamp) }
+}
 
 pub data Entry<K, V> { key: K, value: V }
 

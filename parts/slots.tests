@@ -53,3 +53,9 @@ test "each slot of a table for a million entries has nearly 2^43 serials" {
   slots = Slots<Bool, ()>.new(1_200_000, mark)
   expect slots.last_serial - slots.counter_end == (1 << 43) - (1 << 32)
 }
+
+test "every bit of a handle counts in its hash" {
+  stamps = List.filled_by(64, bit => u64(1) << bit) + [0]
+  hashes = stamps.map(stamp => hashing.hash_of(Handle<Int> { stamp }, hashing.seeded(1)))
+  expect Set.of(hashes).size == 65
+}

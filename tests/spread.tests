@@ -1,5 +1,5 @@
 // Keys that follow a pattern have to spread as well as random ones, or they'd be refused.
-import iceberg { Hashed, Table }
+import iceberg { Handle, Hashed, Table }
 
 // Fills the densest kind of table. Random keys put about 8% of its entries in the back, which has
 // room for 11.8%, and none in the overflow area.
@@ -40,4 +40,34 @@ test "texts that are every combination of a few characters spread well" {
 
 test "short texts spread well under a seed that draws a secret of zero" {
   expect spreads_well<Text>(2_691_343_689_449_507_777, id => "{id}")
+}
+
+// Handles differ in their slots, their serials or their tables.
+type Source = one_table | one_slot | many_tables
+
+fn handles_from(source: Source, seed: u64) -> List<Handle<()>> {
+  var map = Table<Int, ()>.new(4352, seed), handles = List<Handle<()>>()
+  for id in 0..4352 {
+    match source {
+      :one_table => handles.push(map.put(id, ()))
+      :one_slot => {
+        handles.push(map.put(0, ()))
+        map.remove(0)
+      }
+      :many_tables => {
+        map = Table.new(1, seed +% u64(id))
+        handles.push(map.put(0, ()))
+      }
+    }
+  }
+
+  handles
+}
+
+test "handles and pairs of them spread well, even under the seed that they came from" {
+  handles = handles_from(each(Source.all), seed: 0)
+  seed: u64 = each(0, 1)
+  expect spreads_well(seed, id => handles[id])
+  expect spreads_well(seed, id => (handles[id], handles[id]))
+  expect spreads_well(seed, id => (handles[id / 66], handles[id % 66]))
 }
