@@ -51,7 +51,7 @@ A table rejects a handle from any table that was made with another seed, capacit
 
 - Eight bytes can't make it certain. A table of n entries accepts such a handle about as often as eight random bytes, which is n times in 2^64. For a million entries, that's once in 18 trillion. The chance is drawn when the two tables are made, so a pair that's unlucky with one handle may be with many.
 - Tables with the same seed, capacity and packing aren't told apart, and one's handle may find an unrelated entry in the other. So give each table its own seed.
-- A copy of a table goes on accepting the handles that were good when it was copied. A handle that either makes later may find an unrelated entry in the other, so if you go back to a copy, drop the handles that were made since.
+- A copy of a table goes on accepting the handles that were good when it was copied, until it removes their entries itself. A handle that either makes later may find an unrelated entry in the other, so if you go back to a copy, drop the handles that were made since.
 
 Keys can be integers of up to 64 bits, Bools, Chars, Texts and handles, and pairs, arrays and Lists of keys. For a type of your own, list its parts:
 
@@ -112,7 +112,8 @@ The package is tuned for bench/load.stet, which fills tables with linked records
 These hold for every table, whatever has been done to it. The claims are on the methods in iceberg.stet, and those about several calls are in proved.stet.
 
 - An entry keeps its slot until it's removed. Its handle and its one-byte reference go on finding it through any series of changes.
-- A removed entry's handle is rejected, whatever is put, written or removed later.
+- A removed entry's handle is rejected by its table, whatever is put, written or removed later.
+- A table accepts just one handle for each of its entries. For any other eight bytes, `at`, `key_at`, `level_at` and `remove_at` all give none, and nothing changes. That another table's handles are among those is only tested.
 - A new key goes in a back bucket only if its front bucket is full, and then in the one with more room, or the first if they have the same. It goes in the overflow area only if both are full too.
 - A key finds the value that was put under it, and nothing once it's removed. Putting or removing one key doesn't change what any other key or its one-byte reference finds.
 - Writing through `get`, `at` or `follow` changes that entry's value and nothing else.
@@ -127,7 +128,7 @@ These hold for every table, whatever has been done to it. The claims are on the 
 
 ### Where the proofs stop
 
-- They're checked for Int values with keys of Int, Text and one record type, and in part for the records in bench/ and demo/. Other types run the same code, but it's up to you that equal keys add the same parts to their hash.
+- They're checked for Int values with keys of Int, Text and two record types, one of which is a pair of handles, and in part for the records in bench/ and demo/. Other types run the same code, but it's up to you that equal keys add the same parts to their hash.
 - If your program has any claim of its own, its release may prove some of these again for your types. That can fail if a key holds a float, so keep the float's `bits()` in the key instead.
 - `each`, `retain` and `handle_by` are proved for the closures that this package passes them. For `retain`, those cover any choice of entries by key and value. `each` is proved in three steps, which a reader has to put together: the slots that it walks, the call for each slot, and that call's arguments. The two one-line helpers that join the steps and call `visit` are only tested.
 - `Table.new` can still panic or run out of memory, if the capacity is too large.
@@ -135,7 +136,7 @@ These hold for every table, whatever has been done to it. The claims are on the 
 
 ### What's only tested
 
-- The hash. Tests check that patterned keys spread evenly under thousands of seeds, that every byte of a key and every secret from the seed counts, and that keys which are close in one table don't crowd one with another seed or size. So it isn't proved that `:crowded` is rare, or that collisions are hard to prepare.
+- The hash. Tests check that patterned keys spread evenly under thousands of seeds, that handles and pairs of them spread as well as other keys, that every byte of a key and every secret from the seed counts, and that keys which are close in one table don't crowd one with another seed or size. So it isn't proved that `:crowded` is rare, or that collisions are hard to prepare.
 - That another table's handle is rejected, and the odds of that. Tests try drawn pairs of tables and neighboring ones, and check that their handles differ in all 64 bits as random bytes would.
 - That a full table can go on replacing entries that are chosen by the order of `each` or `retain`.
 - How many removals a slot lasts before it's retired. It's proved how many handles a slot starts with, and what putting or removing an entry uses up, but not the total.

@@ -197,6 +197,12 @@ pub fn Table.handle_by(self, stand_in: any Hashed, is_key: pure fn(K) -> Bool) -
     @slots.entry(slot) is some(entry) and is_key(entry.key)
   })
 
+  prove every slot in 0..@slots.count() {
+    if found is none and @slots.entry(slot) is some(entry) and is_key(entry.key) {
+      hashing.hash_of(entry.key, @hasher) != hash
+    }
+  }
+
   @slots.handle(try found)
 }
 
@@ -216,6 +222,7 @@ pub fn Table.level_at(self, handle: Handle<V>) -> Level? {
 pub inline fn Table.remove_at(edit self, handle: Handle<V>) -> ignorable Entry<K, V>? {
   claim never panics
   claim (result is none) == ((old self).at(handle) is none)
+  claim if result is none { identical(self, old self) }
   claim if result is some(entry) {
     identical((old self).key_at(handle), some(entry.key))
       and identical((old self).at(handle), some(entry.value))

@@ -11,13 +11,21 @@ pub Cell is Hashed {
   fn hash(self, hasher: Hasher) -> Hasher { hasher.add(@sheet).add(@position) }
 }
 
+pub data Link { from: Handle<Int>, to: Handle<Int> }
+
+pub Link is Hashed {
+  fn hash(self, hasher: Hasher) -> Hasher { hasher.add(@from).add(@to) }
+}
+
 pub Int is TableKey
 pub Text is TableKey
 pub Cell is TableKey
+pub Link is TableKey
 
 pub fn with_int_keys(edit map: Table<Int, Int>, key: Int) { use_every_law(edit map, key) }
 pub fn with_text_keys(edit map: Table<Text, Int>, key: Text) { use_every_law(edit map, key) }
 pub fn with_record_keys(edit map: Table<Cell, Int>, key: Cell) { use_every_law(edit map, key) }
+pub fn with_handle_keys(edit map: Table<Link, Int>, key: Link) { use_every_law(edit map, key) }
 
 // Only the types matter here. Each law is proved for all of its arguments.
 fn use_every_law<K: TableKey>(edit map: Table<K, Int>, key: K) {
@@ -31,6 +39,7 @@ fn use_every_law<K: TableKey>(edit map: Table<K, Int>, key: K) {
   _ = put_is_found(edit map, key, 0)
   handle = map.put(key, 0)
   read_every_way(map, key, handle, tiny_ref)
+  _ = rejected_every_way(edit map, handle)
   _ = stand_in_finds_key(map, key)
   _ = reads_the_same(map, map, key, tiny_ref)
 }
@@ -122,6 +131,15 @@ pub fn remove_and_carry_on<K: TableKey>(edit map: Table<K, Int>, key: K, changes
 
     apply(edit map, change)
   }
+}
+
+// Whatever table a handle is from, it's either the very handle of an entry here, or all four calls
+// give none and nothing changes. So a table accepts no more of the 2^64 than it has entries.
+pub fn rejected_every_way<K: TableKey>(edit map: Table<K, Int>, handle: Handle<Int>) -> Bool {
+  claim result and identical(map, old map)
+
+  if map.key_at(handle) is some(key) { return map.handle_of(key) == handle }
+  map.at(handle) is none and map.level_at(handle) is none and map.remove_at(handle) is none
 }
 
 // An entry's handle and its one-byte reference outlast any changes that don't remove it.

@@ -118,6 +118,7 @@ pub inline fn Slots.locate(self, handle: Handle<V>) -> Int? {
     (result == slot) == (@handle(slot) == handle and @entry(slot) is not none)
   }
 
+  proof parts_make_whole(handle.stamp, @mark, @number_bits)
   slot = @slot_in(handle)
   if slot < @count() and @serial(slot) == @serial_in(handle) and @entry(slot) is not none {
     slot
@@ -221,6 +222,14 @@ inline fn Slots.serial_in(self, handle: Handle<V>) -> u64 { (handle.stamp ^ @mar
 proof fn serial_fits(serial: u64, number_bits: Int) {
   require 8 <= number_bits <= 57
   claim if serial <= u64.max_value() >> number_bits { serial << number_bits <= u64.max_value() }
+}
+
+// A stamp has no bits to spare, so only one has a given slot and serial.
+proof fn parts_make_whole(stamp: u64, mark: u64, number_bits: Int) {
+  require 8 <= number_bits <= 57
+  spec plain = stamp ^ mark
+  spec number_mask = (u64(1) << number_bits) - 1
+  claim (((plain >> number_bits) << number_bits) | (plain & number_mask)) ^ mark == stamp
 }
 
 // Whether a handle's slot has lost the entry with that serial, or moved on to a later one.
