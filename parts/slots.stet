@@ -227,6 +227,7 @@ proof fn serial_fits(serial: u64, number_bits: Int) {
 // A stamp has no bits to spare, so only one has a given slot and serial.
 proof fn parts_make_whole(stamp: u64, mark: u64, number_bits: Int) {
   require 8 <= number_bits <= 57
+
   spec plain = stamp ^ mark
   spec number_mask = (u64(1) << number_bits) - 1
   claim (((plain >> number_bits) << number_bits) | (plain & number_mask)) ^ mark == stamp
