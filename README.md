@@ -49,7 +49,7 @@ demo/main.stet is a longer example: `stet build demo/main.stet -o tmp/demo && tm
 
 A table rejects a handle from any table that was made with another seed, capacity or packing, and nothing changes. That has these limits:
 
-- Eight bytes can't make it certain. A table of n entries accepts such a handle about as often as eight random bytes, which is n times in 2^64. For a million entries, that's once in 18 trillion. The chance is drawn when the two tables are made, so a pair that's unlucky with one handle may be with many.
+- Eight bytes can't make it certain. A table of n entries accepts such a handle about as often as eight random bytes, which is n times in 2^64. For a million entries, that's once in 18 trillion. The odds are over pairs of tables, so the rare pair that mixes up one handle may mix up many.
 - Tables with the same seed, capacity and packing aren't told apart, and one's handle may find an unrelated entry in the other. So give each table its own seed.
 - A copy of a table goes on accepting the handles that were good when it was copied, until it removes their entries itself. A handle that either makes later may find an unrelated entry in the other, so if you go back to a copy, drop the handles that were made since.
 
@@ -129,7 +129,7 @@ These hold for every table, whatever has been done to it. The claims are on the 
 ### Where the proofs stop
 
 - They're checked for Int values with keys of Int, Text and two record types, one of which is a pair of handles, and in part for the records in bench/ and demo/. Other types run the same code, but it's up to you that equal keys add the same parts to their hash.
-- If your program has any claim of its own, its release may prove some of these again for your types. That can fail if a key holds a float, so keep the float's `bits()` in the key instead.
+- If your program has any claim of its own, its release may prove some of these again for your types. That can fail if a key holds a float, so keep the float's `bits()` in the key instead. A handle to a float is no trouble, as slow/handle_keys.sh shows.
 - `each`, `retain` and `handle_by` are proved for the closures that this package passes them. For `retain`, those cover any choice of entries by key and value. `each` is proved in three steps, which a reader has to put together: the slots that it walks, the call for each slot, and that call's arguments. The two one-line helpers that join the steps and call `visit` are only tested.
 - `Table.new` can still panic or run out of memory, if the capacity is too large.
 - Your own build doesn't rely on these proofs, so it keeps a few checks of indexes and sums at run time. If your program says `must not panic`, it proves those for itself, as test/importer.sh does.

@@ -1,7 +1,6 @@
 #!/bin/sh
-# A program that says `must not panic` can use every method, and have handles as keys. Only a
-# project of its own shows that, since an importer's proof doesn't see into the package as the
-# package's own does.
+# A program that says `must not panic` can use every method. Only a project of its own shows that,
+# since an importer's proof doesn't see into the package as the package's own does.
 set -eu
 
 package=$PWD
@@ -14,14 +13,7 @@ stet add "$package" local/iceberg
 cat > src/main.stet <<'END'
 must not panic
 
-import local/iceberg { Handle, Table }
-
-// A claim of the program's own has some of the package's proved again, for the program's keys.
-fn link(edit links: Table<(Handle<Int>, Handle<Int>), Int>, from: Handle<Int>, to: Handle<Int>) {
-  claim if succeeds { links.size >= old links.size }
-
-  links.put((from, to), 1)
-}
+import local/iceberg { Table }
 
 fn main() {
   var depths = Table<Text, Int>.new(1000, seed: 1)
@@ -32,9 +24,6 @@ fn main() {
   _ = (depths.at(seal), depths.key_at(seal), depths.level_at(seal))
   depths.each((_, key, _) => Console.print(key))
   depths.retain((_, depth) => depth > 0)
-  var links = Table<(Handle<Int>, Handle<Int>), Int>.new(1000, seed: 2)
-  link(edit links, seal, seal)
-  links.remove((seal, seal))
   depths.remove_at(seal)
   depths.remove("seal")
   Console.print("{depths.occupancy}")
