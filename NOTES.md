@@ -12,6 +12,9 @@ None.
 6. A table never holds more than its capacity, and a refused `put` changes nothing.
 7. The occupancy figures are the true counts for each level.
 8. A handle from a table with another seed, capacity or packing never reads, changes or removes an entry, short of the odds that eight random bytes would. That goes for neighboring seeds and capacities too.
+9. A loaded table answers every series of calls as the saved one would have. Every handle and one-byte reference finds just what it did, and a handle whose entry was removed before the save is rejected for ever.
+10. Whatever the bytes, a load gives a refusal or a table that keeps all these rules from then on. It never panics, loops for ever, or takes memory out of proportion to the bytes and the caller's limit.
+11. A save that any version of the package wrote loads in every later one. So the hash, the layout and the making of handles are part of the format.
 
 ## Other rules
 - The owner has settled that a key may be refused as `:crowded` below capacity, when all of its slots are taken or retired.
@@ -25,3 +28,9 @@ None.
 - A refused `put` drops the key and the value that it took, even a value that can't be copied.
 - A key that isn't equal to itself, such as one that holds a NaN, is a new key each time that it's put. No lookup by key finds it.
 - A table of capacity 0 is allowed, and refuses every key. Even that one has 160 slots.
+- A load is refused for the first of these that applies: damaged, too large for the caller's limit, and doesn't fit. So a save of an unknown version can still be damaged or too large. A change to any one byte is damage, and a load that's too large allocates no slots.
+- A save takes at most 1,000 bytes, 16 for each slot that has ever held an entry, and what its keys and values take when each is written alone. It holds no removed key or value, and the same calls give the same bytes.
+- If keys hash differently now, a save still loads so long as each key is in one of its own slots, and no two are equal. That's usual in a table with one front bucket.
+- A load doesn't ask how an entry came to be in the back or the overflow area. Rule 3 covers the keys that are put afterward.
+- A save fails with `TooDeep` if a key or a value is nested too deeply to be read back.
+- Any handle can be written as bytes, even if its table's values can't.
