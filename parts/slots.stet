@@ -11,6 +11,7 @@
 //
 // Every row has the same numbers and serials, so a handle is XORed with a random word, its row's
 // mark. A row with another mark reads it as random bytes. That takes no bits from the serial.
+import bytes { Bytes }
 import ./hashing { Hashed, Hasher }
 
 // Refers to an entry whose value is a V, in eight bytes. A table with another seed, capacity or
@@ -19,6 +20,7 @@ import ./hashing { Hashed, Hasher }
 pub type Handle<V> { stamp: u64 }
 
 Handle is Equal
+pub Handle<V> is Bytes
 
 pub Handle<V> is Hashed {
   fn hash(self, hasher: Hasher) -> Hasher { hasher.add(@stamp) }

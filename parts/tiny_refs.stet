@@ -1,10 +1,11 @@
 // One-byte references. A key can only be in the slots of its own route, so it's enough to number
 // those: the front bucket first, then the two back buckets, and then the overflow area.
+import bytes { Bytes }
 import ./layout { Layout, Route, back_size, front_size, overflow_size }
 
 // Says which of a key's slots holds its entry, so it means nothing without the key. A byte from 160
 // up names no slot, and you can use those as marks of your own.
-pub data TinyRef { byte: u8 }
+pub data TinyRef is Bytes { byte: u8 }
 
 const first_back_byte = front_size
 const second_back_byte = first_back_byte + back_size
