@@ -7,7 +7,10 @@
 
 pub module
 
+import bytes { Anywhere, Bytes }
+import ./parts/body { SavedSlot, Settings }
 import ./parts/counting { count_after_write, count_by_position }
+import ./parts/envelope
 import ./parts/hashing
 import ./parts/layout { Layout }
 import ./parts/occupancy
@@ -24,6 +27,7 @@ pub type LevelOccupancy = occupancy.LevelOccupancy
 pub type Handle<V> = slots.Handle<V>
 pub type TinyRef = tiny_refs.TinyRef
 pub type Entry<K, V> = slots.Entry<K, V>
+pub type LoadRefusal = envelope.LoadRefusal
 
 pub type Table<K: Hashed + Equal + Owned, V: Owned> {
   pub readonly capacity: Size,
@@ -34,6 +38,8 @@ pub type Table<K: Hashed + Equal + Owned, V: Owned> {
   tags: List<Tag>,
   slots: Slots<K, V>,
   latest_slot: Int,
+  seed: u64,
+  packing: Packing,
 }
   where size <= capacity,
     0 <= latest_slot < tags.size,
@@ -88,6 +94,8 @@ pub fn Table.new(capacity: Size, seed: u64, packing: Packing = :turnover) -> Tab
     // The layout wouldn't do for the mark, since several capacities and packings share each one.
     slots: Slots(buckets.slot_count(), mark: hashing.hash_of((capacity, Int(packing)), seeded)),
     latest_slot: 0,
+    seed,
+    packing,
   }
 }
 
@@ -345,6 +353,70 @@ pub fn Table.retain(edit self, keep: fn(K, V) -> Bool) {
       is_unwanted = @slots.entry(slot) is some(entry) and not keep(entry.key, entry.value)
       if is_unwanted { _ = @vacate(slot) }
     }
+  }
+}
+
+// Returns the bytes that `load` reads. They give away the seed. It fails only if a key or a value
+// contains its own type, and is nested too deeply to be read back.
+pub fn Table.save<K: Hashed + Equal + Owned + Bytes<Anywhere>, V: Owned + Bytes<Anywhere>>(
+  self,
+) -> List<u8> fails TooDeep {
+  settings = Settings { seed: @seed, packing: @packing, counter: @slots.counter }
+  envelope.wrap(@capacity, body.write(settings, @slots))
+}
+
+// Returns a copy of the table that was saved, with every entry in its old slot. A few bytes can ask
+// for all the slots that `max_capacity` allows, so pass no more than you have memory for.
+pub fn Table.load<K: Hashed + Equal + Owned + Bytes<Anywhere>, V: Owned + Bytes<Anywhere>>(
+  saved: [u8],
+  max_capacity: Int,
+) -> Table<K, V> fails LoadRefusal {
+  contents = envelope.open(saved, max_capacity)
+  var at = 0
+  settings = body.read_settings(contents.body, edit at) else fail :does_not_fit
+  var map = Table<K, V>.new(contents.capacity, settings.seed, settings.packing)
+  map.slots.restore_counter(settings.counter)
+  while at < contents.body.size {
+    saved_slot = body.read_slot<K, V>(contents.body, edit at) else fail :does_not_fit
+    if not map.restore(saved_slot) { fail :does_not_fit }
+  }
+
+  map
+}
+
+// Makes a slot what a save says that it was, or returns false if that would break a rule.
+fn Table.restore(edit self, take saved: SavedSlot<K, V>) -> Bool {
+  SavedSlot { slot, serial, entry } = take saved
+  if @tags.get(slot) != tags.vacant or not @slots.has_reached(serial) { return false }
+  match take entry {
+    some(kept) => return @restore_entry(slot, serial, kept)
+    none => @restore_empty(slot, serial)
+  }
+
+  true
+}
+
+fn Table.restore_entry(edit self, slot: Int, serial: u64, take entry: Entry<K, V>) -> Bool {
+  require 0 <= slot < @tags.size, @tags[slot] == tags.vacant, @slots.has_reached(serial)
+
+  hash = hashing.hash_of(entry.key, @hasher)
+  if @size == @capacity or not @layout.route(hash).has(slot) { return false }
+  if @search(entry.key, hash) is not none { return false }
+
+  @tags[slot] = tags.tag_of(hash)
+  @size += 1
+  @occupancy.of(@layout.level_of(slot)).used += 1
+  @slots.restore(slot, serial, entry)
+  true
+}
+
+fn Table.restore_empty(edit self, slot: Int, serial: u64) {
+  require 0 <= slot < @tags.size, @tags[slot] == tags.vacant, @slots.has_reached(serial)
+
+  @slots.restore(slot, serial, none)
+  if @slots.is_worn_out(slot) {
+    @tags[slot] = tags.retired
+    @occupancy.of(@layout.level_of(slot)).slots -= 1
   }
 }
 

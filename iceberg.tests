@@ -16,6 +16,22 @@ test "a worn-out slot is retired, and the table carries on without it" {
   expect map.occupancy.front == LevelOccupancy { used: 1, slots: 63 }
 }
 
+test "a retired slot stays retired when it's saved and loaded" {
+  var map = Table<Int, Int>.new(50, seed: 1)
+  home = layout.home_of(hashing.hash_of(1, map.hasher))
+  slots.skip_to_last_use(edit map.slots, home)
+  last = map.put(1, 10)
+  map.remove(1)
+
+  var loaded = Table<Int, Int>.load(map.save(), 50)
+  expect "{loaded.occupancy}" == "front 0/63, back 0/32, overflow 0/64"
+  for key in 0..1000 {
+    loaded.remove(key - 50)
+    handle = loaded.put(key, key)
+    expect (try loaded.slots.locate(handle)) != home and loaded.at(last) is none
+  }
+}
+
 // Keys share a hash when their ids are equal modulo `families`.
 data Name { id: Int, families: Int }
 

@@ -51,7 +51,7 @@ pub type Slots<K: Owned, V: Owned> {
   number_bits: Int where 8 <= it <= 57,
   number_mask: u64 where it < 1 << 57,
   last_serial: Serial,
-  counter: u32,
+  pub readonly counter: u32,
   counter_end: u32,
 }
   claim @number_mask == (u64(1) << @number_bits) - 1 and @cells.size <= @number_mask
@@ -182,6 +182,34 @@ pub inline fn Slots.vacate(edit self, slot: Int) -> Entry<K, V> {
   @cells[slot].entry.take() else panic("only a slot with an entry is vacated")
 }
 
+// Moves the counter on to where a saved row had it.
+pub fn Slots.restore_counter(edit self, counter: u32) {
+  require counter >= @counter
+
+  @counter = counter
+}
+
+// Whether this row could have given out a serial by now. If a slot had one that's ahead of the
+// counter, a later entry could get it again.
+pub fn Slots.has_reached(self, serial: u64) -> Bool {
+  serial <= if @is_counting() { u64(@counter) } else { @last_serial }
+}
+
+// Gives a slot the serial and the entry that it had in a saved row.
+pub fn Slots.restore(edit self, slot: Int, serial: u64, take entry: Entry<K, V>?) {
+  require 0 <= slot < @count(), @has_reached(serial)
+
+  @cells[slot].entry = entry
+  @cells[slot].set_serial(serial)
+}
+
+// Whether a slot has ever held an entry.
+pub fn Slots.was_used(self, slot: Int) -> Bool {
+  require 0 <= slot < @count()
+
+  @entry(slot) is not none or @serial(slot) > 0
+}
+
 // Whether a slot is vacant and its serials have run out. It mustn't be filled again, since starting
 // over would revive its old handles.
 pub inline fn Slots.is_worn_out(self, slot: Int) -> Bool {
@@ -200,7 +228,7 @@ inline fn Slots.has_serials_left(self, slot: Int) -> Bool {
 inline fn Slots.is_counting(self) -> Bool { @counter < @counter_end }
 
 // While the counter runs, a serial is all in its low piece.
-inline fn Slots.serial(self, slot: Int) -> Serial {
+pub inline fn Slots.serial(self, slot: Int) -> Serial {
   require 0 <= slot < @count()
 
   if @is_counting() { return u64(@cells[slot].low) }

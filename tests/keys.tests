@@ -1,7 +1,8 @@
+import bytes { Bytes }
 import iceberg { Hashed, Hasher, Table }
 
 // All the keys of one family have the same hash, and so the same buckets and the same tag.
-pub data Clash { family: Int, id: Int }
+pub data Clash is Bytes { family: Int, id: Int }
 
 pub Clash is Hashed {
   fn hash(self, hasher: Hasher) -> Hasher { hasher.add(@family) }
