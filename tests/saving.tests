@@ -3,9 +3,9 @@ import bytes { Anywhere, Bytes }
 import iceberg { Handle, Hashed, Table, TinyRef }
 import ./keys { Clash, clash, table_of_clashes }
 
-data Person is Bytes { age: Int, boss: Handle<Person>? = none }
+pub data Person is Bytes { age: Int, boss: Handle<Person>? = none }
 
-fn reloaded<K: Hashed + Equal + Owned + Bytes<Anywhere>, V: Owned + Bytes<Anywhere>>(
+pub fn reloaded<K: Hashed + Equal + Owned + Bytes<Anywhere>, V: Owned + Bytes<Anywhere>>(
   map: Table<K, V>,
 ) -> Table<K, V> {
   Table<K, V>.load(map.save(), map.capacity)
