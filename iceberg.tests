@@ -33,7 +33,7 @@ test "a retired slot stays retired when it's saved and loaded" {
 }
 
 // Keys share a hash when their ids are equal modulo `families`.
-data Name { id: Int, families: Int }
+data Name is Bytes { id: Int, families: Int }
 
 Name is Hashed {
   fn hash(self, hasher: Hasher) -> Hasher { hasher.add(@id % @families) }
@@ -45,6 +45,7 @@ data Placed { value: Int, slot: Int, level: Level, handle: Handle<Int>, tiny_ref
 type Model {
   entries: Map<Name, Placed> = Map(),
   taken: Set<Int> = Set(),
+  ever_taken: Set<Int> = Set(),
   stale: List<Handle<Int>> = [],
   worn: Set<Int> = Set(),  // Each of these slots is retired when its next entry is removed.
   retired: List<Level> = [],
@@ -83,6 +84,7 @@ fn Model.put(edit self, edit map: Table<Name, Int>, key: Name, value: Int) {
     tiny_ref = map.tiny_ref_of(key) else panic("a new key has no reference")
     expect choices.has(slot)
     @taken.add(slot)
+    @ever_taken.add(slot)
     @entries[key] = Placed { value, slot, level, handle, tiny_ref }
   }
 }
@@ -164,8 +166,25 @@ fn Model.compare(self, map: Table<Name, Int>) {
   }
 }
 
+// Saves the table, and carries on with the one that's loaded.
+fn Model.reload(self, edit map: Table<Name, Int>) {
+  saved = map.save()
+  data_sizes =
+    @entries.map((key, placed) => bytes.encode(key).size + bytes.encode(placed.value).size)
+  expect saved.size <= 1000 + 16 * @ever_taken.size + data_sizes.sum()
+
+  map = Table<Name, Int>.load(saved, map.capacity)
+  expect map.save() == saved
+}
+
 // Each round mostly puts or mostly removes, so the table fills, drains and fills again.
-fn run_against_model(capacity: Size, families: Int, packing: Packing, seed: u64) {
+fn run_against_model(
+  capacity: Size,
+  families: Int,
+  packing: Packing,
+  seed: u64,
+  reloads: Bool = false,
+) -> ignorable Model {
   var map = Table<Name, Int>.new(capacity, seed, packing), model = Model {}, rng = random.new(seed)
 
   // Half of the tables use up their counter of serials along the way.
@@ -192,10 +211,13 @@ fn run_against_model(capacity: Size, families: Int, packing: Packing, seed: u64)
       model.write(edit map, written, rng.below(1_000_000), way: rng.below(3))
     }
 
+    if reloads { model.reload(edit map) }
     model.compare(map)
     model.thin_out(edit map)
     model.compare(map)
   }
+
+  model
 }
 
 test "it agrees with the model, whether keys collide always, often or by chance" {
@@ -214,6 +236,15 @@ test "it agrees with the model on generated tables" (
   seed: u64,
 ) {
   run_against_model(capacity, Int(families) + 1, packing, seed)
+}
+
+// The model ends up with every handle that the run was given.
+test "a table that's saved and loaded after each round answers as one that never is" {
+  (capacity, families) = each((0, 1), (61, 1_000_000), (300, 1), (300, 5), (300, 1_000_000))
+  packing = each(Packing.all)
+  seed: u64 = each(1, 2, u64.max_value())
+  expect run_against_model(capacity, families, packing, seed, reloads: true)
+    == run_against_model(capacity, families, packing, seed)
 }
 
 // Picks 100 keys that share a front bucket under one seed, and counts those that spill under
