@@ -11,3 +11,8 @@ pub fn skip_to_last_use<K: Owned, V: Owned>(edit slots: Slots<K, V>, slot: Int) 
 
 // The eight bytes of a handle.
 pub fn stamp_of<V>(handle: Handle<V>) -> u64 { handle.stamp }
+
+// Whether a slot has had its last serial.
+pub fn is_on_last_use<K: Owned, V: Owned>(slots: Slots<K, V>, slot: Int) -> Bool {
+  slots.serial(slot) == slots.last_serial
+}
