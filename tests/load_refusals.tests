@@ -3,7 +3,7 @@ import bytes { Bytes }
 import iceberg { Hashed, Hasher, Table }
 import ./saving { Person }
 
-fn saved_staff() -> List<u8> {
+pub fn saved_staff() -> List<u8> {
   var staff = Table<Text, Person>.new(50, seed: 1)
   ann = staff.put("Ann", Person { age: 51 })
   staff.put("Bo", Person { age: 29, boss: ann })

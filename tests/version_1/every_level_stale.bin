@@ -1,0 +1,1 @@
+£Æñ·æÅ£”Wc§æÅ£”WP…I:\k¨

@@ -1,0 +1,1 @@
+bБ╞t▒ў инПБEf*
