@@ -369,16 +369,25 @@ pub fn Table.save<K: Hashed + Equal + Owned + Bytes<Anywhere>, V: Owned + Bytes<
 // for all the slots that `max_capacity` allows, so pass no more than you have memory for.
 pub fn Table.load<K: Hashed + Equal + Owned + Bytes<Anywhere>, V: Owned + Bytes<Anywhere>>(
   saved: [u8],
-  max_capacity: Int,
+  max_capacity: Size,
 ) -> Table<K, V> fails LoadRefusal {
+  // Whatever the bytes, what's returned also keeps the claims on its type.
+  claim never panics
+  claim terminates
+  claim (fails :damaged) == not envelope.is_whole(saved)
+  claim (fails :too_large)
+    == (envelope.is_whole(saved) and envelope.capacity_in(saved) > max_capacity)
+  claim before Table.new(capacity, _, _) { capacity <= max_capacity }
+
   contents = envelope.open(saved, max_capacity)
   var at = 0
   settings = body.read_settings(contents.body, edit at) else fail :does_not_fit
   var map = Table<K, V>.new(contents.capacity, settings.seed, settings.packing)
   map.slots.restore_counter(settings.counter)
   while at < contents.body.size {
+    start = at
     saved_slot = body.read_slot<K, V>(contents.body, edit at) else fail :does_not_fit
-    if not map.restore(saved_slot) { fail :does_not_fit }
+    if at <= start or not map.restore(saved_slot) { fail :does_not_fit }
   }
 
   map
@@ -407,6 +416,7 @@ fn Table.restore_entry(edit self, slot: Int, serial: u64, take entry: Entry<K, V
   @size += 1
   @occupancy.of(@layout.level_of(slot)).used += 1
   @slots.restore(slot, serial, entry)
+  prove @slots.has_distinct_keys()
   true
 }
 
@@ -414,9 +424,18 @@ fn Table.restore_empty(edit self, slot: Int, serial: u64) {
   require 0 <= slot < @tags.size, @tags[slot] == tags.vacant, @slots.has_reached(serial)
 
   @slots.restore(slot, serial, none)
+  prove @slots.has_distinct_keys()
   if @slots.is_worn_out(slot) {
     @tags[slot] = tags.retired
     @occupancy.of(@layout.level_of(slot)).slots -= 1
+  }
+
+  proof {
+    (back, overflow) = (@layout.back_start(), @layout.overflow_start())
+    count_after_write(old @tags, @tags, slot, back, overflow, tag => tag > tags.retired)
+    count_after_write(old @tags, @tags, slot, back, overflow, tag => tag != tags.retired)
+    count_after_write(old @tags, @tags, slot, overflow, @tags.size, tag => tag > tags.retired)
+    count_after_write(old @tags, @tags, slot, overflow, @tags.size, tag => tag != tags.retired)
   }
 }
 

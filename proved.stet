@@ -1,17 +1,18 @@
 // Laws about a series of calls. This file is only here for its proofs.
+import bytes { Anywhere, Bytes }
 import ./iceberg { Handle, Hashed, Hasher, Table, TinyRef, figures_are_true }
 
 // Generic code is proved for the types that it's used with. These are the keys for every law here,
 // and so for the table's own claims too.
-pub trait TableKey: Hashed + Equal + Owned + Copy {}
+pub trait TableKey: Hashed + Equal + Owned + Copy + Bytes<Anywhere> {}
 
-pub data Cell { sheet: Text, position: [Int; 2] }
+pub data Cell is Bytes { sheet: Text, position: [Int; 2] }
 
 pub Cell is Hashed {
   fn hash(self, hasher: Hasher) -> Hasher { hasher.add(@sheet).add(@position) }
 }
 
-pub data Link { from: Handle<Int>, to: Handle<Int> }
+pub data Link is Bytes { from: Handle<Int>, to: Handle<Int> }
 
 pub Link is Hashed {
   fn hash(self, hasher: Hasher) -> Hasher { hasher.add(@from).add(@to) }
@@ -42,6 +43,7 @@ fn use_every_law<K: TableKey>(edit map: Table<K, Int>, key: K) {
   _ = rejected_every_way(edit map, handle)
   _ = stand_in_finds_key(map, key)
   _ = reads_the_same(map, map, key, tiny_ref)
+  map = Table<K, Int>.load(map.save(), map.capacity)
 }
 
 // The three calls that lend a value.

@@ -10,7 +10,7 @@ test "an envelope, worked by hand" {
 test "what's wrapped opens, unless it's over the limit" (capacity: Size, body: List<u8>) {
   saved = wrap(capacity, body)
   expect open(saved, capacity) == Contents { capacity, body }
-  expect open(saved, capacity - 1) fails :too_large
+  if capacity > 0 { expect open(saved, capacity - 1) fails :too_large }
 }
 
 // An envelope for a capacity of 50, with one number changed and a checksum to match.
@@ -24,7 +24,7 @@ fn with_number(at: Int, number: u64) -> List<u8> {
 test "a good checksum doesn't excuse a wrong start, size or capacity" {
   expect open(with_number(0, 0), 50) fails :damaged
   expect open(with_number(8, each(1, 3, u64.max_value())), 50) fails :damaged
-  expect open(with_number(16, u64.max_value()), Int.max_value()) fails :too_large
+  expect open(with_number(16, u64.max_value()), 1 << 56) fails :too_large
 }
 
 test "an unknown version doesn't fit, unless it's damaged or too large" {

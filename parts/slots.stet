@@ -198,6 +198,8 @@ pub fn Slots.has_reached(self, serial: u64) -> Bool {
 // Gives a slot the serial and the entry that it had in a saved row.
 pub fn Slots.restore(edit self, slot: Int, serial: u64, take entry: Entry<K, V>?) {
   require 0 <= slot < @count(), @has_reached(serial)
+  claim identical(@cells[slot].entry, old entry) and @serial(slot) == serial
+  claim @keeps_others(slot, old self)
 
   @cells[slot].entry = entry
   @cells[slot].set_serial(serial)
