@@ -9,7 +9,7 @@ pub module
 
 import bytes { Anywhere, Bytes }
 import ./parts/body { SavedSlot, Settings }
-import ./parts/counting { count_after_write, count_by_position }
+import ./parts/counting { count_after_write, count_by_position, count_of_fewer }
 import ./parts/envelope
 import ./parts/hashing
 import ./parts/layout { Layout }
@@ -17,6 +17,8 @@ import ./parts/occupancy
 import ./parts/slots { Slots }
 import ./parts/tags { Tag }
 import ./parts/tiny_refs
+
+part parts/round_trip
 
 pub trait Hashed = hashing.Hashed
 pub type Hasher = hashing.Hasher
@@ -47,6 +49,9 @@ pub type Table<K: Hashed + Equal + Owned, V: Owned> {
     slots.count() == tags.size
   // All code has to keep this, including any that edits a value in place.
   claim @is_valid()
+
+  // A save leaves out what can be worked out again.
+  claim come_from(@capacity, @seed, @packing, @layout, @hasher, @slots.mark)
 
   // No expired handle is revived, and no route changes. The exceptions only lend a value, and
   // `write_in_place` in proved.stet says the same of them.
@@ -79,6 +84,7 @@ pub fn Table.new(capacity: Size, seed: u64, packing: Packing = :turnover) -> Tab
   }
 
   claim every key: K { result.get(key) is none }
+  claim every slot in 0..result.slots.count() { not result.slots.was_used(slot) }
 
   buckets = Layout(capacity, packing)
   seeded = hashing.seeded(seed)
@@ -209,6 +215,8 @@ pub fn Table.handle_by(self, stand_in: any Hashed, is_key: pure fn(K) -> Bool) -
     if found is none and @slots.entry(slot) is some(entry) and is_key(entry.key) {
       hashing.hash_of(entry.key, @hasher) != hash
     }
+  } by {
+    search_reaches(self, slot, hash)
   }
 
   @slots.handle(try found)
@@ -361,6 +369,8 @@ pub fn Table.retain(edit self, keep: fn(K, V) -> Bool) {
 pub fn Table.save<K: Hashed + Equal + Owned + Bytes<Anywhere>, V: Owned + Bytes<Anywhere>>(
   self,
 ) -> List<u8> fails TooDeep {
+  claim if body.is_readable(@slots) { succeeds and @is_saved_as(result) }
+
   settings = Settings { seed: @seed, packing: @packing, counter: @slots.counter }
   envelope.wrap(@capacity, body.write(settings, @slots))
 }
@@ -378,16 +388,49 @@ pub fn Table.load<K: Hashed + Equal + Owned + Bytes<Anywhere>, V: Owned + Bytes<
   claim (fails :too_large)
     == (envelope.is_whole(saved) and envelope.capacity_in(saved) > max_capacity)
   claim before Table.new(capacity, _, _) { capacity <= max_capacity }
+  claim every original: Table<K, V> {
+    if original.is_saved_as(saved) and original.capacity <= max_capacity {
+      succeeds and result.is_same_as(original)
+    }
+  }
 
   contents = envelope.open(saved, max_capacity)
   var at = 0
-  settings = body.read_settings(contents.body, edit at) else fail :does_not_fit
+  settings = body.read_next<Settings>(contents.body, edit at) else fail :does_not_fit
   var map = Table<K, V>.new(contents.capacity, settings.seed, settings.packing)
   map.slots.restore_counter(settings.counter)
+  spec var end = 0
   while at < contents.body.size {
+    invariant every original: Table<K, V> {
+      if original.is_saved_as(saved) {
+        map.is_restored_before(end, original)
+          and body.has_left(contents.body, at, original.slots, end)
+      }
+    }
+
+    prove every original: Table<K, V> {
+      if original.is_saved_as(saved) {
+        next = body.next_used(original.slots, end)
+        map.is_restored_before(next, original)
+          and body.has_left(contents.body, at, original.slots, next)
+          and 0 <= next < original.slots.count()
+          and original.slots.was_used(next)
+      }
+    } by {
+      body.skip_unused(contents.body, at, original.slots, end)
+    }
+
     start = at
     saved_slot = body.read_slot<K, V>(contents.body, edit at) else fail :does_not_fit
+    spec end = saved_slot.slot + 1
     if at <= start or not map.restore(saved_slot) { fail :does_not_fit }
+  }
+
+  prove every original: Table<K, V> {
+    if original.is_saved_as(saved) { map.is_same_as(original) }
+  } by {
+    body.skip_unused(contents.body, at, original.slots, end)
+    all_restored(map, original)
   }
 
   map
@@ -395,6 +438,24 @@ pub fn Table.load<K: Hashed + Equal + Owned + Bytes<Anywhere>, V: Owned + Bytes<
 
 // Makes a slot what a save says that it was, or returns false if that would break a rule.
 fn Table.restore(edit self, take saved: SavedSlot<K, V>) -> Bool {
+  claim every original: Table<K, V> {
+    if (old self).is_restored_before(old saved.slot, original)
+        and original.slots.is_in_state(old saved.slot, old saved.serial, old saved.entry) {
+      result and @is_restored_before(old saved.slot + 1, original)
+    }
+  }
+
+  prove every original: Table<K, V> {
+    if @is_restored_before(saved.slot, original)
+        and original.slots.is_in_state(saved.slot, saved.serial, saved.entry) {
+      @tags[saved.slot] == tags.vacant
+        and @slots.has_reached(saved.serial)
+        and if saved.entry is some(kept) { @can_hold(saved.slot, kept.key) }
+    }
+  } by {
+    next_slot_fits(self, original, saved.slot)
+  }
+
   SavedSlot { slot, serial, entry } = take saved
   if @tags.get(slot) != tags.vacant or not @slots.has_reached(serial) { return false }
   match take entry {
@@ -407,6 +468,10 @@ fn Table.restore(edit self, take saved: SavedSlot<K, V>) -> Bool {
 
 fn Table.restore_entry(edit self, slot: Int, serial: u64, take entry: Entry<K, V>) -> Bool {
   require 0 <= slot < @tags.size, @tags[slot] == tags.vacant, @slots.has_reached(serial)
+  claim if (old self).can_hold(slot, old entry.key) { result }
+  claim if result {
+    @slots.is_in_state(slot, serial, some(old entry)) and @slots.keeps_others(slot, old @slots)
+  }
 
   hash = hashing.hash_of(entry.key, @hasher)
   if @size == @capacity or not @layout.route(hash).has(slot) { return false }
@@ -422,6 +487,7 @@ fn Table.restore_entry(edit self, slot: Int, serial: u64, take entry: Entry<K, V
 
 fn Table.restore_empty(edit self, slot: Int, serial: u64) {
   require 0 <= slot < @tags.size, @tags[slot] == tags.vacant, @slots.has_reached(serial)
+  claim @slots.is_in_state(slot, serial, none) and @slots.keeps_others(slot, old @slots)
 
   @slots.restore(slot, serial, none)
   prove @slots.has_distinct_keys()
@@ -449,6 +515,15 @@ inline fn Table.search(self, key: K, hash: u64) -> Int? {
     every slot in 0..@slots.count() {
       if @slots.holds(slot, key) { result == slot }
     }
+  }
+
+  // Without this step, the proof needs a long search.
+  prove every slot in 0..@slots.count() {
+    if @slots.holds(slot, key) and hash == hashing.hash_of(key, @hasher) {
+      @is_searched(slot, hash)
+    }
+  } by {
+    search_reaches(self, slot, hash)
   }
 
   @prefetch_home(hash)
@@ -524,6 +599,47 @@ pub spec fn Table.keeps_key(self, key: K, before: Table<K, V>) -> Bool {
   @keeps_routes(before) and @slots.keeps_key(key, before.slots)
 }
 
+// These are the bytes that `save` returns, and the keys and values in them read back exactly.
+pub spec fn Table.is_saved_as<K: Hashed + Equal + Owned + Bytes<Anywhere>, V: Owned + Bytes<Anywhere>>(
+  self,
+  saved: [u8],
+) -> Bool {
+  opaque
+  settings = Settings { seed: @seed, packing: @packing, counter: @slots.counter }
+  inside = envelope.body_in(saved)
+  envelope.holds(saved, @capacity, inside) and body.spells(inside, settings, @slots)
+}
+
+// The tables differ at most in which slot `tiny_ref_of` tries first.
+pub spec fn Table.is_same_as(self, other: Table<K, V>) -> Bool {
+  (@capacity, @size, @occupancy) == (other.capacity, other.size, other.occupancy)
+    and (@seed, @packing) == (other.seed, other.packing)
+    and @keeps_routes(other)
+    and @tags == other.tags
+    and identical(@slots, other.slots)
+}
+
+spec fn come_from(
+  capacity: Size,
+  seed: u64,
+  packing: Packing,
+  buckets: Layout,
+  hasher: Hasher,
+  mark: u64,
+) -> Bool {
+  opaque
+  buckets == Layout(capacity, packing)
+    and hasher == hashing.seeded(seed).add(buckets.slot_count())
+    and mark == hashing.hash_of((capacity, Int(packing)), hashing.seeded(seed))
+}
+
+// The key is new, there's capacity for it, and this is one of its slots.
+spec fn Table.can_hold(self, slot: Int, key: K) -> Bool {
+  @size < @capacity
+    and @route_of(key).has(slot)
+    and every other in 0..@slots.count() { not @slots.holds(other, key) }
+}
+
 // Each slot's tag is right, each entry is on its key's route, no key is in two slots, and the
 // figures agree with the tags.
 pub spec fn Table.is_valid(self) -> Bool {
@@ -575,6 +691,24 @@ spec fn Table.is_free(self, slot: Int) -> Bool { @is_in_service(slot) and not @h
 spec fn Table.room_in(self, start: Int) -> Int {
   range_list(0, @slots.count())
     .count(slot => start <= slot < start + layout.back_size and @is_free(slot))
+}
+
+// A search for this hash tries this slot, unless it finds a match first.
+spec fn Table.is_searched(self, slot: Int, hash: u64) -> Bool {
+  @tags.get(slot) == tags.tag_of(hash)
+    and @layout.route(hash).has(slot)
+    and (@uses_overflow() or not @layout.route(hash).has_in_overflow(slot))
+}
+
+proof fn search_reaches<K: Hashed + Equal + Owned, V: Owned>(
+  map: Table<K, V>,
+  slot: Int,
+  hash: u64,
+) {
+  require 0 <= slot < map.slots.count()
+  claim if map.slots.entry(slot) is some(entry) and hashing.hash_of(entry.key, map.hasher) == hash {
+    map.is_searched(slot, hash)
+  }
 }
 
 // The code goes by the tags. These two lemmas carry its counts over to the slots themselves.

@@ -43,7 +43,8 @@ fn use_every_law<K: TableKey>(edit map: Table<K, Int>, key: K) {
   _ = rejected_every_way(edit map, handle)
   _ = stand_in_finds_key(map, key)
   _ = reads_the_same(map, map, key, tiny_ref)
-  map = Table<K, Int>.load(map.save(), map.capacity)
+  _ = links_outlast_save(map, 0, key, handle, tiny_ref)
+  _ = remove_save_and_carry_on(edit map, key, [])
 }
 
 // The three calls that lend a value.
@@ -225,4 +226,51 @@ pub fn borrowed_text_finds_key(map: Table<Text, Int>, key: Text) -> Bool {
 
   word: Str = key
   map.handle_by(word, other => other == word) == map.handle_of(key)
+}
+
+// A table always saves, and loads under any limit that allows its capacity. Then every key, handle
+// and one-byte reference finds just what it did before, even if that's nothing.
+pub fn links_outlast_save<K: TableKey>(
+  map: Table<K, Int>,
+  max_capacity: Size,
+  key: K,
+  handle: Handle<Int>,
+  tiny_ref: TinyRef,
+) -> Bool {
+  claim if map.capacity <= max_capacity { succeeds and result }
+
+  loaded = Table<K, Int>.load(map.save(), max_capacity)
+  (loaded.capacity, loaded.size, loaded.occupancy) == (map.capacity, map.size, map.occupancy)
+    and loaded.at(handle) == map.at(handle)
+    and loaded.key_at(handle) == map.key_at(handle)
+    and loaded.level_at(handle) == map.level_at(handle)
+    and loaded.follow(key, tiny_ref) == map.follow(key, tiny_ref)
+    and loaded.get(key) == map.get(key)
+    and loaded.handle_of(key) == map.handle_of(key)
+    and loaded.tiny_ref_of(key) == map.tiny_ref_of(key)
+}
+
+// If an entry was removed before a save, the loaded table rejects its handle whatever happens next.
+// Here the table is saved and loaded between rounds of changes.
+pub fn remove_save_and_carry_on<K: TableKey>(
+  edit map: Table<K, Int>,
+  key: K,
+  rounds: [List<Change<K>>],
+) -> Bool {
+  claim succeeds and result
+
+  handle = map.handle_of(key) else return true
+  map.remove(key)
+  for round, changes in rounds {
+    invariant map.has_expired(handle)
+
+    if round > 0 { map = Table<K, Int>.load(map.save(), map.capacity) }
+    for change in changes {
+      invariant map.has_expired(handle)
+
+      apply(edit map, change)
+    }
+  }
+
+  map.at(handle) is none and map.key_at(handle) is none and map.level_at(handle) is none
 }

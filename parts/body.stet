@@ -20,8 +20,14 @@ pub fn write<K: Owned + Bytes<Anywhere>, V: Owned + Bytes<Anywhere>>(
   settings: Settings,
   row: Slots<K, V>,
 ) -> List<u8> fails TooDeep {
+  claim if is_readable(row) { succeeds and spells(result, settings, row) }
+
   var out = bytes.encode(settings)
   for slot in 0..row.count() {
+    invariant if is_readable(row) {
+      out + bytes_from(row, slot) == bytes.written(settings) + bytes_from(row, 0)
+    }
+
     if row.was_used(slot) { write_slot(row, slot, edit out) }
   }
 
@@ -34,6 +40,9 @@ fn write_slot<K: Owned + Bytes<Anywhere>, V: Owned + Bytes<Anywhere>>(
   edit out: List<u8>,
 ) fails TooDeep {
   require 0 <= slot < row.count()
+  claim if is_readable(row) and row.was_used(slot) {
+    succeeds and out == old out + slot_bytes(row, slot)
+  }
 
   head: SlotHead = (slot, row.serial(slot), row.entry(slot) is not none)
   bytes.encode_to(head, edit out)
@@ -42,17 +51,138 @@ fn write_slot<K: Owned + Bytes<Anywhere>, V: Owned + Bytes<Anywhere>>(
   bytes.encode_deep_to(entry.value, edit out)
 }
 
-pub fn read_settings(body: [u8], edit at: Int) -> Settings? {
-  bytes.try_decode_at<Settings>(body, edit at)
+// Reads the value that starts at `at`, and moves past it.
+pub fn read_next<T: Owned + Bytes<Anywhere>>(body: [u8], edit at: Int) -> T? {
+  claim every value: T {
+    if is_exact<T>()
+        and bytes.fits(value)
+        and 0 <= old at <= body.size
+        and body[old at..].starts_with(bytes.written(value)) {
+      identical(result, some(value)) and at == old at + bytes.written(value).size
+    }
+  }
+
+  bytes.try_decode_at<T>(body, edit at)
 }
 
+// Returns none if the next bytes aren't a slot with these types.
 pub fn read_slot<K: Owned + Bytes<Anywhere>, V: Owned + Bytes<Anywhere>>(
   body: [u8],
   edit at: Int,
 ) -> SavedSlot<K, V>? {
-  (slot, serial, has_entry) = try bytes.try_decode_at<SlotHead>(body, edit at)
+  claim every row: Slots<K, V> {
+    every next in 0..row.count() {
+      if has_left(body, old at, row, next) and row.was_used(next) {
+        result is some(saved)
+          and saved.slot == next
+          and row.is_in_state(next, saved.serial, saved.entry)
+          and has_left(body, at, row, next + 1)
+          and at > old at
+      }
+    }
+  }
+
+  (slot, serial, has_entry) = try read_next<SlotHead>(body, edit at)
   if not has_entry { return SavedSlot { slot, serial, entry: none } }
-  key = try bytes.try_decode_at<K>(body, edit at)
-  value = try bytes.try_decode_at<V>(body, edit at)
+  key = try read_next<K>(body, edit at)
+  value = try read_next<V>(body, edit at)
   SavedSlot { slot, serial, entry: Entry { key, value } }
+}
+
+// Every value of the type reads back as just what was written. That's false if its line skips a
+// field, for instance.
+spec fn is_exact<T: Owned + Bytes<Anywhere>>() -> Bool {
+  bytes.is_lossless<T>() and every value: T {
+    every got: T {
+      if bytes.is_copy(some(got), value) { identical(got, value) }
+    }
+  }
+}
+
+// This is the body that `write` returns, and it reads back exactly.
+pub spec fn spells<K: Owned + Bytes<Anywhere>, V: Owned + Bytes<Anywhere>>(
+  body: [u8],
+  settings: Settings,
+  row: Slots<K, V>,
+) -> Bool {
+  body == bytes.written(settings) + bytes_from(row, 0) and is_readable(row)
+}
+
+// What's left of the body after `at` is the row's slots from `start` on.
+pub spec fn has_left<K: Owned + Bytes<Anywhere>, V: Owned + Bytes<Anywhere>>(
+  body: [u8],
+  at: Int,
+  row: Slots<K, V>,
+  start: Int,
+) -> Bool {
+  opaque
+  0 <= at <= body.size
+    and 0 <= start <= row.count()
+    and body[at..] == bytes_from(row, start)
+    and is_readable(row)
+}
+
+// Each key and value in the row reads back exactly.
+pub spec fn is_readable<K: Owned + Bytes<Anywhere>, V: Owned + Bytes<Anywhere>>(
+  row: Slots<K, V>,
+) -> Bool {
+  is_exact<K>() and is_exact<V>() and every slot in 0..row.count() { fits(row, slot) }
+}
+
+// The slot has no key or value that's nested too deeply to be read.
+spec fn fits<K: Owned + Bytes<Anywhere>, V: Owned + Bytes<Anywhere>>(
+  row: Slots<K, V>,
+  slot: Int,
+) -> Bool {
+  if not (0 <= slot < row.count()) { return true }
+  entry = row.entry(slot) else return true
+  bytes.fits(entry.key) and bytes.fits(entry.value)
+}
+
+spec fn bytes_from<K: Owned + Bytes<Anywhere>, V: Owned + Bytes<Anywhere>>(
+  row: Slots<K, V>,
+  start: Int,
+) -> List<u8> {
+  if not (0 <= start < row.count()) { return [] }
+  slot_bytes(row, start) + bytes_from(row, start + 1)
+}
+
+spec fn slot_bytes<K: Owned + Bytes<Anywhere>, V: Owned + Bytes<Anywhere>>(
+  row: Slots<K, V>,
+  slot: Int,
+) -> List<u8> {
+  if not (0 <= slot < row.count() and row.was_used(slot)) { return [] }
+  head: SlotHead = (slot, row.serial(slot), row.entry(slot) is not none)
+  entry = row.entry(slot) else return bytes.written(head)
+  bytes.written(head) + bytes.written(entry.key) + bytes.written(entry.value)
+}
+
+// The first slot from `start` on that has been used, or the row's end.
+pub spec fn next_used<K: Owned, V: Owned>(row: Slots<K, V>, start: Int) -> Int {
+  claim if 0 <= start <= row.count() {
+    start <= result <= row.count()
+      and (result == row.count() or row.was_used(result))
+      and every slot in start..result { not row.was_used(slot) }
+  }
+
+  if 0 <= start < row.count() and not row.was_used(start) {
+    next_used(row, start + 1)
+  } else {
+    start
+  }
+}
+
+// Slots that were never used take no bytes, and the others take some.
+pub proof fn skip_unused<K: Owned + Bytes<Anywhere>, V: Owned + Bytes<Anywhere>>(
+  body: [u8],
+  at: Int,
+  row: Slots<K, V>,
+  start: Int,
+) {
+  require has_left(body, at, row, start)
+  decreases row.count() - start
+  claim has_left(body, at, row, next_used(row, start))
+  claim (at == body.size) == (next_used(row, start) == row.count())
+
+  if start < row.count() and not row.was_used(start) { skip_unused(body, at, row, start + 1) }
 }

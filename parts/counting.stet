@@ -35,3 +35,12 @@ pub proof fn count_by_position<T: Exact>(
     count_by_position(items[..last], min(start, last), min(end, last), is_counted, is_counted_at)
   }
 }
+
+// A test passes fewer positions than another if it passes only some of that one's.
+pub proof fn count_of_fewer(end: Int, extra: Int, fewer: fn(Int) -> Bool, more: fn(Int) -> Bool) {
+  require 0 <= end, every at in 0..end { not fewer(at) or more(at) }
+  claim range_list(0, end).count(fewer) + Int(0 <= extra < end and more(extra) and not fewer(extra))
+    <= range_list(0, end).count(more)
+
+  if end > 0 { count_of_fewer(end - 1, extra, fewer, more) }
+}

@@ -71,11 +71,15 @@ pub spec fn is_whole(saved: [u8]) -> Bool {
 
 pub spec fn capacity_in(saved: [u8]) -> Int { Int(saved.le64(16) else 0) }
 
+pub spec fn body_in(saved: [u8]) -> [u8] {
+  saved.slice(head_size, saved.size - checksum_size) else []
+}
+
 pub spec fn holds(saved: [u8], capacity: Int, body: [u8]) -> Bool {
   is_whole(saved)
     and capacity_in(saved) == capacity
     and saved.le64(24) == version
-    and saved[head_size..saved.size - checksum_size] == body
+    and body_in(saved) == body
 }
 
 // A save is damaged if any one of its bytes is changed.

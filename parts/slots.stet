@@ -47,7 +47,7 @@ inline fn Cell.set_serial(edit self, serial: Serial) {
 
 pub type Slots<K: Owned, V: Owned> {
   cells: List<Cell<K, V>>,
-  mark: u64,
+  pub readonly mark: u64,
   number_bits: Int where 8 <= it <= 57,
   number_mask: u64 where it < 1 << 57,
   last_serial: Serial,
@@ -56,6 +56,8 @@ pub type Slots<K: Owned, V: Owned> {
 }
   claim @number_mask == (u64(1) << @number_bits) - 1 and @cells.size <= @number_mask
   claim @last_serial == u64.max_value() >> @number_bits and @counter_end <= @last_serial / 256
+  claim @number_bits == max(8, u64(@cells.size).bit_width())
+  claim @counter_end == min(@last_serial / 256, u32.max_value())
   claim every cell in @cells {
     cell.serial() <= if @counter < @counter_end { u64(@counter) } else { @last_serial }
   }
@@ -185,6 +187,7 @@ pub inline fn Slots.vacate(edit self, slot: Int) -> Entry<K, V> {
 // Moves the counter on to where a saved row had it.
 pub fn Slots.restore_counter(edit self, counter: u32) {
   require counter >= @counter
+  claim every slot in 0..@count() { @was_used(slot) == (old self).was_used(slot) }
 
   @counter = counter
 }
@@ -305,4 +308,35 @@ pub spec fn Slots.keeps_key<K: Owned + Equal, V>(self, key: K, before: Slots<K, 
       identical(@cells[slot].entry, before.cells[slot].entry)
     }
   }
+}
+
+// The rows make their handles alike, and have the same slots before `end`. This one has used no
+// others.
+pub spec fn Slots.is_restored_before(self, end: Int, original: Slots<K, V>) -> Bool {
+  @count() == original.count()
+    and @mark == original.mark
+    and @counter == original.counter
+    and every slot in 0..@count() {
+      if slot < end {
+        @is_in_state(slot, original.serial(slot), original.cells[slot].entry)
+      } else {
+        not @was_used(slot)
+      }
+    }
+}
+
+pub spec fn Slots.is_in_state(self, slot: Int, serial: u64, entry: Entry<K, V>?) -> Bool {
+  0 <= slot < @count() and @serial(slot) == serial and identical(@cells[slot].entry, entry)
+}
+
+pub proof fn all_restored<K: Owned, V: Owned>(row: Slots<K, V>, original: Slots<K, V>) {
+  require row.is_restored_before(row.count(), original)
+  claim identical(row, original)
+
+  prove row.counter_end == original.counter_end
+  prove every slot in 0..row.count() { identical(row.cells[slot], original.cells[slot]) } by {
+    prove row.cells[slot].serial() == original.cells[slot].serial()
+  }
+
+  prove identical(row.cells, original.cells)
 }
