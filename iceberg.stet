@@ -388,6 +388,7 @@ pub fn Table.load<K: Hashed + Equal + Owned + Bytes<Anywhere>, V: Owned + Bytes<
   claim (fails :too_large)
     == (envelope.is_whole(saved) and envelope.capacity_in(saved) > max_capacity)
   claim before Table.new(capacity, _, _) { capacity <= max_capacity }
+  claim if succeeds { result.capacity <= max_capacity }
   claim every original: Table<K, V> {
     if original.is_saved_as(saved) and original.capacity <= max_capacity {
       succeeds and result.is_same_as(original)
