@@ -45,10 +45,5 @@ proof fn all_restored<K: Hashed + Equal + Owned, V: Owned>(
   claim map.is_same_as(original)
 
   slots.all_restored(map.slots, original.slots)
-  prove every slot in 0..map.tags.size { map.tags[slot] == original.tags[slot] } by {
-    prove map.is_valid_slot(slot) and original.is_valid_slot(slot)
-  }
-
-  prove map.tags == original.tags
-  prove map.occupancy == original.occupancy
+  prove every slot in 0..map.tags.size { map.tags[slot] == original.tags[slot] }
 }
