@@ -369,6 +369,8 @@ pub fn Table.retain(edit self, keep: fn(K, V) -> Bool) {
 pub fn Table.save<K: Hashed + Equal + Owned + Bytes<Anywhere>, V: Owned + Bytes<Anywhere>>(
   self,
 ) -> List<u8> fails TooDeep {
+  claim never panics
+  claim terminates
   claim if body.is_readable(@slots) { succeeds and @is_saved_as(result) }
 
   settings = Settings { seed: @seed, packing: @packing, counter: @slots.counter }
@@ -389,6 +391,8 @@ pub fn Table.load<K: Hashed + Equal + Owned + Bytes<Anywhere>, V: Owned + Bytes<
     == (envelope.is_whole(saved) and envelope.capacity_in(saved) > max_capacity)
   claim before Table.new(capacity, _, _) { capacity <= max_capacity }
   claim if succeeds { result.capacity <= max_capacity }
+
+  // A real save gives the table that it came from.
   claim every original: Table<K, V> {
     if original.is_saved_as(saved) and original.capacity <= max_capacity {
       succeeds and result.is_same_as(original)
@@ -421,6 +425,7 @@ pub fn Table.load<K: Hashed + Equal + Owned + Bytes<Anywhere>, V: Owned + Bytes<
       body.skip_unused(contents.body, at, original.slots, end)
     }
 
+    // Each pass has to move on, or forged bytes could keep this going for ever.
     start = at
     saved_slot = body.read_slot<K, V>(contents.body, edit at) else fail :does_not_fit
     spec end = saved_slot.slot + 1
@@ -620,6 +625,7 @@ pub spec fn Table.is_same_as(self, other: Table<K, V>) -> Bool {
     and identical(@slots, other.slots)
 }
 
+// The last three are what `Table.new` makes of the first three.
 spec fn come_from(
   capacity: Size,
   seed: u64,
