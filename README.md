@@ -43,6 +43,7 @@ demo/main.stet is a longer example: `stet build demo/main.stet -o tmp/demo && tm
 | `at(handle)`, `key_at`, `level_at`, `remove_at` | Reach an entry with no hashing, or return none if it has been removed or the handle is another table's. |
 | `tiny_ref_of(key)`, `follow(key, tiny_ref)` | Make and use a one-byte reference, which skips the search. |
 | `each(visit)`, `retain(keep)` | Visit or filter all the entries. |
+| `save()`, `Table<K, V>.load(saved, max_capacity)` | Write a table as bytes, and read it back with every link intact (see below). |
 | `size`, `capacity`, `occupancy` | `occupancy.front`, `.back` and `.overflow` each have `used` and `slots`. |
 
 `get`, `at` and `follow` let you change the value in place.
@@ -68,6 +69,47 @@ pub Cell is Hashed {
 So `Table<(Handle<Person>, Handle<Person>), Int>` is a table of links between people. Two handles are the same key just when they're equal. Removing an entry doesn't remove or disturb a key that holds its handle, and the handle of a later entry in that slot is another key.
 
 The hash is keyed by the seed, so keys that were chosen to collide under one seed spread out under another. But it isn't cryptographic, and makes no promise against someone who can watch where their keys land, as the order of `each` and the one-byte references show. With the same capacity, packing, seed and calls, a key gets the same slot on every run, though not in every version of this package.
+
+## Saving and loading
+
+A table can be saved if Stet's `bytes` can write its keys and values. Handles and one-byte references can be written too: alone, in your own records, or in any table's keys and values.
+
+```stet
+import bytes { Bytes }
+import io
+import local/iceberg { Handle, Table }
+
+data Person is Bytes { age: Int, boss: Handle<Person>? = none }
+
+fn main() {
+  var staff = Table<Text, Person>.new(1000, seed: Random.bytes(8).load_le64(0))
+  ann = staff.put("Ann", Person { age: 51 })
+  staff.put("Bo", Person { age: 29, boss: ann })
+  io.save("staff.bin", staff.save())
+
+  // In this run or another:
+  loaded = Table<Text, Person>.load(io.read("staff.bin"), max_capacity: 10_000)
+  boss = loaded.get("Bo")?.boss else return
+  Console.print("{loaded.key_at(boss) == "Ann"}")  // true
+}
+```
+
+**A save gives away the table's seed.** Anyone who reads it can prepare keys that collide, in that table and in any that's loaded from it. Its checksum only catches accidents, so anyone who can write it can change the entries.
+
+The loaded table answers every series of calls as the saved one would have. It counts as a copy, so drop any handles that were made after the save. Today's saves will load in later versions of this package.
+
+`load` fails with a `LoadRefusal`, which can be printed, and is the first of these that applies:
+
+| Refusal | Why |
+|-|-|
+| `:damaged` | The bytes aren't a save, are cut short, have more after the end, or were changed. |
+| `:too_large` | The capacity is over `max_capacity`. No slots are allocated. |
+| `:does_not_fit` | The format's version is unknown, the keys or values can't be read as these types, or the keys now hash or compare so that one would be lost or be there twice. |
+
+- Forged bytes are refused, or give a table that keeps the rules. But a few bytes can ask for all the slots that `max_capacity` allows, so pass no more than you have memory for. They can also give your own `hash` any key of its type, so it shouldn't panic on any.
+- Each key and value is written as `bytes.encode` would write it. So `stet doc SCHEMAS` says how its type may change, and a field that its line skips isn't saved. `save` fails with `TooDeep` only for a recursive one that's nested too deeply to be read back.
+- Beside its keys and values, a save takes under 100 bytes, and at most 13 for each slot that has ever held an entry. It holds no removed key or value.
+- With ten million Int keys and values, a save has 180 MB, and saving and loading each take about half a second. Saving needs memory for a second copy of those bytes.
 
 ## Density
 
@@ -125,14 +167,19 @@ These hold for every table, whatever has been done to it. The claims are on the 
 - `put` refuses a new key with `:full` exactly when the table is at its capacity, and with `:crowded` only if all of that key's slots are taken or retired. It never refuses a key that's there already, and a refusal changes nothing.
 - A table has at most 160 more slots than the densities above allow for its capacity.
 - Once a table has been made, none of its methods panics or loops for ever, unless your own hash or closure does.
+- Every table saves, and its save loads under any limit that allows its capacity. The loaded table is the same in every part, except for a hint of which slot `tiny_ref_of` should try first. Every key, handle and one-byte reference finds just what it did.
+- A handle whose entry was removed stays rejected through any series of changes, saves and loads.
+- Whatever the bytes, `load` doesn't panic or loop for ever, though it may run out of memory. Any table that it gives has no key twice, no entry outside its key's slots, and no more entries than its capacity, and everything in this list holds for it.
+- A save that's cut short, added to or changed in any one byte is refused as damaged. One that's whole is refused as too large just when its capacity is over the limit, and no table over the limit is ever made.
 
 ### Where the proofs stop
 
 - They're checked for Int values with keys of Int, Text and two record types, one of which is a pair of handles, and in part for the records in bench/ and demo/. Other types run the same code, but it's up to you that equal keys add the same parts to their hash.
+- That a save loads as the same table also needs keys and values that read back as they were written.
 - If your program has any claim of its own, its release may prove some of these again for your types. That can fail if a key holds a float, so keep the float's `bits()` in the key instead. A handle to a float is no trouble, as slow/handle_keys.sh shows.
 - `each`, `retain` and `handle_by` are proved for the closures that this package passes them. For `retain`, those cover any choice of entries by key and value. `each` is proved in three steps, which a reader has to put together: the slots that it walks, the call for each slot, and that call's arguments. The two one-line helpers that join the steps and call `visit` are only tested.
 - `Table.new` can still panic or run out of memory, if the capacity is too large.
-- Your own build doesn't rely on these proofs, so it keeps a few checks of indexes and sums at run time. If your program says `must not panic`, it proves those for itself, as test/importer.sh does.
+- Your own build doesn't rely on these proofs, so it keeps a few checks of indexes and sums at run time. If your program says `must not panic`, it proves those for itself, as test/importer.sh and test/saving_importer.sh do.
 
 ### What's only tested
 
@@ -141,6 +188,9 @@ These hold for every table, whatever has been done to it. The claims are on the 
 - That a full table can go on replacing entries that are chosen by the order of `each` or `retain`.
 - How many removals a slot lasts before it's retired. It's proved how many handles a slot starts with, and what putting or removing an entry uses up, but not the total.
 - That `each` stops at the first failure, and that `retain` asks about each entry just once.
+- That old saves load. tests/version_1/ has three, which between them have every kind of key, every level and a retired slot.
+- That a save is refused as not fitting when it's read as other types, and that values other than Ints read back.
+- The limit on a save's size, as 1,000 bytes and 16 for each slot that was used.
 - How a refusal and the occupancy figures are printed.
 
-Tests also compare the table with a plain model, through puts, writes in place, removals and retired slots. The times and the bytes for each slot were measured by hand, and nothing checks them.
+Tests also compare the table with a plain model, through puts, writes in place, removals, retired slots, saves and forged saves. The times, the memory and the bytes for each slot were measured by hand, and nothing checks them.

@@ -1,5 +1,8 @@
 // How keys are hashed. A key only lists its parts, and the Hasher does the mixing, so keys that
 // follow a pattern spread as well as random ones.
+//
+// A save keeps each key in its slot, so a change to any hash here would stop old saves from
+// loading.
 import splitmix
 import type_parts { Array }
 

@@ -4,6 +4,8 @@
 //
 // A key has one back bucket in each half. So the two are never the same, and with ties going to the
 // first half, they fill more evenly than two free choices would (Vöcking's "always go left").
+//
+// Old saves have to go on getting the layouts and routes that they were made with.
 import splitmix
 
 pub const front_size = 64
