@@ -5,7 +5,7 @@ None.
 
 ## Rules that must always hold
 1. An entry keeps its slot until it's removed, so its handle and its one-byte reference go on finding it.
-2. In its own table, a handle to a removed entry is rejected for ever, even after another key takes its slot.
+2. In its own table, a handle to a removed entry is rejected for ever, even after another key takes its slot. Emptying a table removes all of its entries.
 3. A back bucket is used only when the key's front bucket is full at insertion, and then it's the emptier of the two. The overflow area is used only when those are full too.
 4. A key finds the value that was last put under it, until it's removed.
 5. A one-byte reference never finds another key's entry.
@@ -15,6 +15,8 @@ None.
 9. A loaded table answers every series of calls as the saved one would have. Every handle and one-byte reference finds just what it did, and a handle whose entry was removed before the save is rejected for ever.
 10. Whatever the bytes, a load gives a refusal or a table that keeps all these rules from then on. It never panics, loops for ever, or takes memory out of proportion to the bytes and the caller's limit.
 11. A save that any version of the package wrote loads in every later one. So the hash, the layout and the making of handles are part of the format.
+12. Once a table is emptied, no key is found in it until that key is put again, and its size and occupancy figures are the true counts.
+13. Emptying a table changes no other table, not even a copy of it.
 
 ## Other rules
 - The owner has settled that a key may be refused as `:crowded` below capacity, when all of its slots are taken or retired.
@@ -25,6 +27,7 @@ None.
 - A reference's byte is always below 160. Larger ones find nothing.
 - When a key's two back buckets have equal room, it goes in the first.
 - A slot is retired once it has used up its handles, which takes nearly 2^43 removals in a table of a million entries. It then counts as full, and leaves the occupancy figures.
+- An emptied table is like a new one only so far as rule 2 allows. It gives out other handles than a new one would, and its saves still list each slot that has ever held an entry. A retired slot stays retired, and emptying retires one whose entry had its last handle.
 - A refused `put` drops the key and the value that it took, even a value that can't be copied.
 - A key that isn't equal to itself, such as one that holds a NaN, is a new key each time that it's put. No lookup by key finds it.
 - A table of capacity 0 is allowed, and refuses every key. Even that one has 160 slots.
