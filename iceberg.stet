@@ -364,6 +364,15 @@ pub fn Table.retain(edit self, keep: fn(K, V) -> Bool) {
   }
 }
 
+// Removes every entry, and keeps the slots' memory. All of the table's handles so far are rejected
+// from then on.
+pub fn Table.clear(edit self) {
+  // The slots can't just be made as new, since starting their serials over would revive handles.
+  for slot in 0..@tags.size {
+    if @tags[slot] > tags.retired { _ = @vacate(slot) }
+  }
+}
+
 // Returns the bytes that `load` reads. They give away the seed. It fails only if a key or a value
 // contains its own type, and is nested too deeply to be read back.
 pub fn Table.save<K: Hashed + Equal + Owned + Bytes<Anywhere>, V: Owned + Bytes<Anywhere>>(
