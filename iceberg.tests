@@ -32,6 +32,20 @@ test "a retired slot stays retired when it's saved and loaded" {
   }
 }
 
+test "emptying a table retires a slot that's on its last use, and brings back none that's retired" {
+  var map = Table<Int, Int>.new(50, seed: 1)
+  home = layout.home_of(hashing.hash_of(1, map.hasher))
+  slots.skip_to_last_use(edit map.slots, home)
+  last = map.put(1, 10)
+
+  for _ in 0..2 {
+    map.clear()
+    expect "{map.occupancy}" == "front 0/63, back 0/32, overflow 0/64"
+    for key in 0..50 { map.put(key, key) }
+    expect map.slots.entry(home) is none and map.at(last) is none
+  }
+}
+
 // Keys share a hash when their ids are equal modulo `families`.
 data Name is Bytes { id: Int, families: Int }
 
@@ -138,6 +152,14 @@ fn Model.thin_out(edit self, edit map: Table<Name, Int>) {
   }
 }
 
+fn Model.clear(edit self, edit map: Table<Name, Int>) {
+  map.clear()
+  for key, placed in replace(edit @entries, Map()) {
+    expect not map.has(key) and map.follow(key, placed.tiny_ref) is none
+    @release(placed)
+  }
+}
+
 fn Model.compare(self, map: Table<Name, Int>) {
   expect map.size == @entries.size
   expect @stale.all(handle => map.at(handle) is none)
@@ -177,7 +199,8 @@ fn Model.reload(self, edit map: Table<Name, Int>) {
   expect map.save() == saved
 }
 
-// Each round mostly puts or mostly removes, so the table fills, drains and fills again.
+// Each round mostly puts or mostly removes, so the table fills, drains and fills again. The last
+// two start by emptying it.
 fn run_against_model(
   capacity: Size,
   families: Int,
@@ -198,7 +221,13 @@ fn run_against_model(
     }
   }
 
-  for percent_puts in [100, 70, 10, 90, 50] {
+  for round, percent_puts in [100, 70, 10, 90, 50, 100, 70] {
+    if round >= 5 {
+      model.clear(edit map)
+      if reloads { model.reload(edit map) }
+      model.compare(map)
+    }
+
     for _ in 0..2 * capacity + 2 {
       key = Name { id: rng.below(2 * capacity + 2), families }
       if rng.below(100) < percent_puts {
