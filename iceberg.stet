@@ -367,8 +367,25 @@ pub fn Table.retain(edit self, keep: fn(K, V) -> Bool) {
 // Removes every entry, and keeps the slots' memory. All of the table's handles so far are rejected
 // from then on.
 pub fn Table.clear(edit self) {
+  claim @size == 0 and every level: Level { @occupancy.of(level).used == 0 }
+  claim every key: K { not @has(key) }
+  claim every handle: Handle<V> { (old self).at(handle) is none or @has_expired(handle) }
+  claim @seed == old @seed and @packing == old @packing
+
+  // Every slot can take an entry again, unless it has used up its handles.
+  claim every slot in 0..@slots.count() {
+    not @has_entry_in(slot) and @is_free(slot) == (old @slots).has_serials_left(slot)
+  }
+
   // The slots can't just be made as new, since starting their serials over would revive handles.
   for slot in 0..@tags.size {
+    invariant @is_valid() and @slots.keeps_expired(old @slots) and @keeps_routes(old self)
+    invariant every handle: Handle<V> { @keeps_in_place(handle, old self) or @has_expired(handle) }
+    invariant every other in 0..slot { not @has_entry_in(other) }
+    invariant every other in 0..@slots.count() {
+      @slots.has_serials_left(other) == (old @slots).has_serials_left(other)
+    }
+
     if @tags[slot] > tags.retired { _ = @vacate(slot) }
   }
 }

@@ -45,6 +45,10 @@ fn use_every_law<K: TableKey>(edit map: Table<K, Int>, key: K) {
   _ = reads_the_same(map, map, key, tiny_ref)
   _ = links_outlast_save(map, 0, key, handle, tiny_ref)
   _ = remove_save_and_carry_on(edit map, key, [])
+  _ = clear_and_carry_on(edit map, key, tiny_ref, [])
+  clear_rejects_handles(edit map, handle, [])
+  _ = copy_and_clear(edit map)
+  clear_cheaply(edit map)
 }
 
 // The three calls that lend a value.
@@ -57,11 +61,19 @@ pub type Change<K: Owned> =
   | remove(K)
   | remove_at(Handle<Int>)
   | remove_among(List<(K, Int)>)
+  | clear
 
 // The other claims are about calls that return. This and `read_every_way` say that they all do.
 pub fn apply<K: TableKey>(edit map: Table<K, Int>, change: Change<K>) {
   claim never panics
   claim terminates
+
+  // Only putting a key adds it.
+  claim every key: K {
+    if map.has(key) {
+      (old map).has(key) or (change is :put(added, _) and added == key)
+    }
+  }
 
   match change {
     :put(key, value) => _ = map.put(key, value) catch _ { return }
@@ -69,6 +81,7 @@ pub fn apply<K: TableKey>(edit map: Table<K, Int>, change: Change<K>) {
     :remove(key) => _ = map.remove(key)
     :remove_at(handle) => _ = map.remove_at(handle)
     :remove_among(pairs) => map.retain((key, value) => not is_among(pairs, key, value))
+    :clear => map.clear()
   }
 }
 
@@ -164,6 +177,7 @@ pub fn hold_and_carry_on<K: TableKey>(
       :remove(other) => other == key
       :remove_at(other) => other == handle
       :remove_among(pairs) => map.at(handle) is some(value) and is_among(pairs, key, value)
+      :clear => true
     }
 
     if is_removed { break }
@@ -273,4 +287,61 @@ pub fn remove_save_and_carry_on<K: TableKey>(
   }
 
   map.at(handle) is none and map.key_at(handle) is none and map.level_at(handle) is none
+}
+
+// Once a table is emptied, no call finds a key until that key is put again.
+pub fn clear_and_carry_on<K: TableKey>(
+  edit map: Table<K, Int>,
+  key: K,
+  tiny_ref: TinyRef,
+  changes: [Change<K>],
+) -> Bool {
+  claim result
+
+  map.clear()
+  for change in changes {
+    invariant not map.has(key)
+
+    if change is :put(other, _) and other == key { break }
+    apply(edit map, change)
+  }
+
+  not map.has(key)
+    and map.get(key) is none
+    and map.handle_of(key) is none
+    and map.tiny_ref_of(key) is none
+    and map.follow(key, tiny_ref) is none
+}
+
+// Emptying a table rejects each of its entries' handles, whatever happens afterward.
+pub fn clear_rejects_handles<K: TableKey>(
+  edit map: Table<K, Int>,
+  handle: Handle<Int>,
+  changes: [Change<K>],
+) {
+  claim map.at(handle) is none and map.key_at(handle) is none and map.level_at(handle) is none
+
+  if map.at(handle) is none { return }
+  map.clear()
+  for change in changes {
+    invariant map.has_expired(handle)
+
+    apply(edit map, change)
+  }
+}
+
+// Emptying a table leaves a copy of it as it was.
+pub fn copy_and_clear<K: TableKey>(edit map: Table<K, Int>) -> Table<K, Int> {
+  claim identical(result, old map)
+
+  copied = copy map
+  map.clear()
+  copied
+}
+
+// This isn't claimed of `clear` itself, since a user's value may have a cleanup that allocates.
+pub fn clear_cheaply<K: TableKey>(edit map: Table<K, Int>) {
+  claim never allocates
+
+  map.clear()
 }

@@ -224,7 +224,7 @@ pub inline fn Slots.is_worn_out(self, slot: Int) -> Bool {
   not @has_serials_left(slot) and @entry(slot) is none
 }
 
-inline fn Slots.has_serials_left(self, slot: Int) -> Bool {
+pub inline fn Slots.has_serials_left(self, slot: Int) -> Bool {
   require 0 <= slot < @count()
 
   @is_counting() or @cells[slot].serial() < @last_serial

@@ -26,6 +26,7 @@ fn main() {
   depths.retain((_, depth) => depth > 0)
   depths.remove_at(seal)
   depths.remove("seal")
+  depths.clear()
   Console.print("{depths.occupancy}")
 }
 END
