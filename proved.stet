@@ -68,6 +68,16 @@ pub fn apply<K: TableKey>(edit map: Table<K, Int>, change: Change<K>) {
   claim never panics
   claim terminates
 
+  // No handle is revived, and an entry stays where it is unless the change removes it.
+  claim map.keeps_routes(old map)
+  claim every handle: Handle<Int> {
+    if (old map).has_expired(handle) { map.has_expired(handle) }
+  }
+
+  claim every handle: Handle<Int> {
+    map.keeps_in_place(handle, old map) or removes(old map, change, handle)
+  }
+
   // Only putting a key adds it.
   claim every key: K {
     if map.has(key) {
@@ -82,6 +92,18 @@ pub fn apply<K: TableKey>(edit map: Table<K, Int>, change: Change<K>) {
     :remove_at(handle) => _ = map.remove_at(handle)
     :remove_among(pairs) => map.retain((key, value) => not is_among(pairs, key, value))
     :clear => map.clear()
+  }
+}
+
+spec fn removes<K: TableKey>(map: Table<K, Int>, change: Change<K>, handle: Handle<Int>) -> Bool {
+  match change {
+    :put(_, _) | :write(_, _) => false
+    :remove(key) => map.handle_of(key) == handle
+    :remove_at(other) => other == handle
+    :remove_among(pairs) => map.key_at(handle) is some(key)
+      and map.at(handle) is some(value)
+      and is_among(pairs, key, value)
+    :clear => true
   }
 }
 
