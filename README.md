@@ -43,6 +43,7 @@ demo/main.stet is a longer example: `stet build demo/main.stet -o tmp/demo && tm
 | `at(handle)`, `key_at`, `level_at`, `remove_at` | Reach an entry with no hashing, or return none if it has been removed or the handle is another table's. |
 | `tiny_ref_of(key)`, `follow(key, tiny_ref)` | Make and use a one-byte reference, which skips the search. |
 | `each(visit)`, `retain(keep)` | Visit or filter all the entries. |
+| `clear()` | Empties the table, so that it can be used again (see below). |
 | `save()`, `Table<K, V>.load(saved, max_capacity)` | Write a table as bytes, and read it back with every link intact (see below). |
 | `size`, `capacity`, `occupancy` | `occupancy.front`, `.back` and `.overflow` each have `used` and `slots`. |
 
@@ -69,6 +70,16 @@ pub Cell is Hashed {
 So `Table<(Handle<Person>, Handle<Person>), Int>` is a table of links between people. Two handles are the same key just when they're equal. Removing an entry doesn't remove or disturb a key that holds its handle, and the handle of a later entry in that slot is another key.
 
 The hash is keyed by the seed, so keys that were chosen to collide under one seed spread out under another. But it isn't cryptographic, and makes no promise against someone who can watch where their keys land, as the order of `each` and the one-byte references show. With the same capacity, packing, seed and calls, a key gets the same slot on every run, though not in every version of this package.
+
+## Emptying a table
+
+`clear()` drops every key and value at once, whatever their types, and can't fail. The table keeps its capacity, seed and packing, and the memory for its slots. Later keys go where they would in a new table. It takes about 0.07 seconds for ten million Int entries, where a `retain` that rejects them all takes 0.3.
+
+It counts as removing each entry, so the old handles are rejected for ever. That leaves these differences from a new table:
+
+- It gives out other handles than a new one would.
+- Its saves still spend a few bytes on each slot that has ever held an entry.
+- A slot that has used up its handles is retired for good. That takes nearly 2^43 removals from one slot in a table of a million entries.
 
 ## Saving and loading
 
@@ -161,12 +172,14 @@ These hold for every table, whatever has been done to it. The claims are on the 
 - Writing through `get`, `at` or `follow` changes that entry's value and nothing else.
 - A key's one-byte reference finds its value, and no byte finds another key's.
 - `remove` returns the key's value, and `remove_at` the handle's key and value. `retain` removes just the entries that `keep` rejects.
+- After `clear`, the size is 0, no slot is in use at any level, and no key is found until it's put again. The handles of the entries that it removed are rejected, whatever happens later.
+- `clear` keeps the capacity, seed and packing, and frees every slot that hasn't used up its handles. It leaves a copy of the table as it was. It allocates nothing, unless a cleanup of your own does.
 - `each` visits every entry just once, with its own handle, key and value, unless `visit` fails.
 - `handle_by` finds only a key that `is_key` accepts, and doesn't miss one that has the stand-in's hash. So a Str finds what the same Text does.
 - `size` and the occupancy figures are the true counts, and `size` never passes the capacity.
 - `put` refuses a new key with `:full` exactly when the table is at its capacity, and with `:crowded` only if all of that key's slots are taken or retired. It never refuses a key that's there already, and a refusal changes nothing.
 - A table has at most 160 more slots than the densities above allow for its capacity.
-- Once a table has been made, none of its methods panics or loops for ever, unless your own hash or closure does.
+- Once a table has been made, none of its methods panics or loops for ever, unless your own hash, closure or cleanup does.
 - Every table saves, and its save loads under any limit that allows its capacity. The loaded table is the same in every part, except for a hint of which slot `tiny_ref_of` should try first. Every key, handle and one-byte reference finds just what it did.
 - A handle whose entry was removed stays rejected through any series of changes, saves and loads.
 - Whatever the bytes, `load` doesn't panic or loop for ever, though it may run out of memory. Any table that it gives has no key twice, no entry outside its key's slots, and no more entries than its capacity, and everything in this list holds for it.
@@ -188,6 +201,7 @@ These hold for every table, whatever has been done to it. The claims are on the 
 - That a full table can go on replacing entries that are chosen by the order of `each` or `retain`.
 - How many removals a slot lasts before it's retired. It's proved how many handles a slot starts with, and what putting or removing an entry uses up, but not the total.
 - That `each` stops at the first failure, and that `retain` asks about each entry just once.
+- That an emptied table gives keys the very slots that a new one would, that `clear` runs each value's cleanup just once, and that a later save has none of the old keys.
 - That old saves load. tests/version_1/ has three, which between them have every kind of key, every level and a retired slot.
 - That a save is refused as not fitting when it's read as other types, and that values other than Ints read back.
 - The limit on a save's size, as 1,000 bytes and 16 for each slot that was used.
