@@ -301,11 +301,7 @@ pub fn remove_save_and_carry_on<K: TableKey>(
     invariant map.has_expired(handle)
 
     if round > 0 { map = Table<K, Int>.load(map.save(), map.capacity) }
-    for change in changes {
-      invariant map.has_expired(handle)
-
-      apply(edit map, change)
-    }
+    for change in changes { apply(edit map, change) }
   }
 
   map.at(handle) is none and map.key_at(handle) is none and map.level_at(handle) is none
