@@ -162,7 +162,7 @@ The package is tuned for bench/load.stet, which fills tables with linked records
 
 ## What's proved
 
-These hold for every table, whatever has been done to it. The claims are on the methods in iceberg.stet, and those about several calls are in proved.stet.
+These hold whatever has been done to a table. They're proved for Int values and four kinds of key, and "Where the proofs stop" says what that leaves out. The claims are on the methods in iceberg.stet, and those about several calls are in proved.stet.
 
 - An entry keeps its slot until it's removed. Its handle and its one-byte reference go on finding it through any series of changes.
 - A removed entry's handle is rejected by its table, whatever is put, written or removed later.
@@ -179,31 +179,33 @@ These hold for every table, whatever has been done to it. The claims are on the 
 - `size` and the occupancy figures are the true counts, and `size` never passes the capacity.
 - `put` refuses a new key with `:full` exactly when the table is at its capacity, and with `:crowded` only if all of that key's slots are taken or retired. It never refuses a key that's there already, and a refusal changes nothing.
 - A table has at most 160 more slots than the densities above allow for its capacity.
-- Once a table has been made, none of its methods panics or loops for ever, unless your own hash, closure or cleanup does.
-- Every table saves, and its save loads under any limit that allows its capacity. The loaded table is the same in every part, except for a hint of which slot `tiny_ref_of` should try first. Every key, handle and one-byte reference finds just what it did.
-- A handle whose entry was removed stays rejected through any series of changes, saves and loads.
-- Whatever the bytes, `load` doesn't panic or loop for ever, though it may run out of memory. Any table that it gives has no key twice, no entry outside its key's slots, and no more entries than its capacity, and everything in this list holds for it.
+- Once a table has been made, none of its methods panics or loops for ever.
+- A table's save loads under any limit that allows its capacity. The loaded table is the same in all that a caller can see, so every key, handle and one-byte reference finds just what it did.
+- If an entry was removed before a save, the loaded table rejects its handle too, through any later changes, saves and loads. Loading an older save can make that handle find an entry again.
+- Whatever the bytes, `load` doesn't panic or loop for ever. Any table that it gives has no key twice, no entry outside its key's slots, and no more entries than its capacity, and everything in this list holds for it.
 - A save that's cut short, added to or changed in any one byte is refused as damaged. One that's whole is refused as too large just when its capacity is over the limit, and no table over the limit is ever made.
 
 ### Where the proofs stop
 
 - They're checked for Int values with keys of Int, Text and two record types, one of which is a pair of handles, and in part for the records in bench/ and demo/. Other types run the same code, but it's up to you that equal keys add the same parts to their hash.
-- That a save loads as the same table also needs keys and values that read back as they were written.
+- A save loads as the same table only if its keys and values read back as they were written. One with a skipped field doesn't, and one that's nested too deeply makes `save` fail.
+- Your own code can still panic or loop for ever when the table calls it. That goes for a hash, a closure, a cleanup, and any code that writes or reads your types.
 - If your program has any claim of its own, its release may prove some of these again for your types. That can fail if a key holds a float, so keep the float's `bits()` in the key instead. A handle to a float is no trouble, as slow/handle_keys.sh shows.
 - `each`, `retain` and `handle_by` are proved for the closures that this package passes them. For `retain`, those cover any choice of entries by key and value. `each` is proved in three steps, which a reader has to put together: the slots that it walks, the call for each slot, and that call's arguments. The two one-line helpers that join the steps and call `visit` are only tested.
-- `Table.new` can still panic or run out of memory, if the capacity is too large.
+- Nothing rules out running out of memory, as `Table.new` and `load` do if the capacity is too large. `Table.new` can also panic then.
 - Your own build doesn't rely on these proofs, so it keeps a few checks of indexes and sums at run time. If your program says `must not panic`, it proves those for itself, as test/importer.sh and test/saving_importer.sh do.
 
 ### What's only tested
 
 - The hash. Tests check that patterned keys spread evenly under thousands of seeds, that handles and pairs of them spread as well as other keys, that every byte of a key and every secret from the seed counts, and that keys which are close in one table don't crowd one with another seed or size. So it isn't proved that `:crowded` is rare, or that collisions are hard to prepare.
 - That another table's handle is rejected, and the odds of that. Tests try drawn pairs of tables and neighboring ones, and check that their handles differ in all 64 bits as random bytes would.
-- That a full table can go on replacing entries that are chosen by the order of `each` or `retain`.
+- That a full table can go on replacing entries that are chosen by the order of `each` or `retain`. Tests only replace the same part of that order each time. If the part moves, keys can be refused as `:crowded`, which is an open bug in REVIEWS.md.
 - How many removals a slot lasts before it's retired. It's proved how many handles a slot starts with, and what putting or removing an entry uses up, but not the total.
 - That `each` stops at the first failure, and that `retain` asks about each entry just once.
 - That an emptied table gives keys the very slots that a new one would, that `clear` runs each value's cleanup just once, and that a later save has none of the old keys.
 - That old saves load. tests/version_1/ has three, which between them have every kind of key, every level and a retired slot.
-- That a save is refused as not fitting when it's read as other types, and that values other than Ints read back.
+- That values other than Ints read back.
+- That a save is refused if its keys or values can't be read as the types that you ask for. It doesn't record its types, so those that are written alike aren't told apart: an Int of 3 loads as a `Decimal(2)` of 0.03.
 - The limit on a save's size, as 1,000 bytes and 16 for each slot that was used.
 - How a refusal and the occupancy figures are printed.
 
