@@ -52,3 +52,60 @@ These gaps follow from what README.md or NOTES.md says, so I don't count them as
 - Releasing importers that have claims of their own and other types of key and value, writing to `occupancy` from outside (it doesn't compile), README.md's two programs, and the demo.
 
 I didn't try again the float in a key that can stop an importer's release, or someone who watches where keys land. The owner has settled both.
+
+## 2027-01-08, a second review, at 6890a82
+
+One more bug, which few programs would meet. Nothing that I tried broke SPEC.md's three rules. The code hasn't changed, so the bug above is still open.
+
+### Bug: a table with a deeply nested JSON value saves, and then none of it can be loaded
+
+```stet
+import bytes { Bytes }
+import json
+import local/iceberg { Table }
+
+data Doc is Bytes { body: json.Tree }
+
+fn main() {
+  var docs = Table<Text, Doc>.new(50, seed: 1)
+  docs.put("plain", Doc { body: json.parse("[1]").tree() })
+
+  // This is as deep as `json.parse` goes by default. The program keeps it inside a list.
+  sent = json.parse("[".repeat(100) + "]".repeat(100)).tree()
+  docs.put("deep", Doc { body: :list([sent]) })
+
+  saved = docs.save()
+  Console.print("saved {saved.size} bytes")
+  Console.print("loaded {Table<Text, Doc>.load(saved, max_capacity: 50).size} entries")
+}
+```
+
+**The right answer:** `save` fails with `TooDeep`, or else the save loads. NOTES.md says "A save fails with `TooDeep` if a key or a value is nested too deeply to be read back", and README.md says that such a value "makes `save` fail".
+
+**What it did:** it printed "saved 292 bytes", and then `load` failed with `:does_not_fit`. So a program that writes this save over its last one can't get any entry back, not even "plain". `stet check` gives no warning.
+
+- With `repeat(99)`, both entries load. Trees of 102, 200, 256, 257 and 300 levels fail as this one does, and a `json.RawJson` loads at all of those depths.
+- `stet doc BYTES` warns of this limit of a `json.Tree`, but this package's promise makes no exception for it.
+
+### For the owner to decide
+
+The documents allow these, so I don't count them as bugs. But each could hurt a user.
+
+1. **A change to a key's type that Stet allows can stop old saves from loading.** README.md sends users to `stet doc SCHEMAS` for how a type may change. I gave a key record a field with a default, and added it to the hash. Separately, I put a new case in the middle of a variant that's hashed as `Int(@kind)`. Each time `stet check` passed, and the old save was refused as `:does_not_fit`. So is a fresh save, if a key hashes a skipped field that isn't at its default. No call gets the entries out of such a save.
+2. **`handle_by` silently misses a List key.** In a `Table<List<Int>, Int>`, after `put([1, 2], 1)`, `has([1, 2])` is true but `handle_by([1, 2], key => key == [1, 2])` is none. The literal is an array there, and hashes differently. A Str misses a `List<u8>` key too.
+3. **Using a table as a work list takes quadratic time.** Stopping `each` at its first entry, removing that and repeating took 1.9 seconds to empty 100,000 entries, and 210 seconds for a million. Listing the million handles first and then removing them took 0.02. README.md doesn't warn of it.
+4. **A stale one-byte reference is likely to find its key's next entry.** In a table with no other keys, put Ann, 51, take her reference, remove her, and put Ann, 23. The old reference found 23 under all of 1,000 seeds. NOTES.md and the comment on `follow` allow that, but README.md doesn't mention it.
+5. **A refused `put` destroys a value that can't be copied.** Its cleanup ran at once, so the caller can't make room and try again with it. README.md doesn't mention this either.
+6. **Two tables with the same seed and capacity are enough for `:crowded`.** README.md warns of gathering from "many tables". I reused one batch table through `clear`, and put its first 10 entries in a second table each time. With capacity 10,000 and seed 1, the second refused a key at size 1,604. With a seed of its own, it filled.
+
+### What else I tried
+
+- The package's 127 tests as JavaScript, as Wasm and optimized. All passed.
+- A save of 4.4 GB, which read back, and a `:fill_once` table of 400 million keys, which never used the overflow area.
+- Upgrading a saved record that holds a handle to its own type, and widening a key's integer. The links and the keys held.
+- Wide recursive values, 120 deep. Records of up to 128 KB loaded. One of 512 KB ran out of stack when it was loaded in a task, which the build warns of.
+- Passing a table its own keys and values, tables inside tables, and a Frozen table. The answers were right, and the times grew about in step with the size.
+- Cleanups on replacing, writing in place, refusing, removing, `retain` and dropping the table. Each ran once.
+- Eight tasks that shared one table through a port, for 400,000 puts and removals. No handle found a wrong entry.
+- Changing a key through `key_at`, and changing a table from inside its own `each`. Neither compiles.
+- More turnover, at capacities of 1,200 and 100,000: heavy-tailed lifetimes, evicting by a score with many ties, replacing entries one at a time in the order of `each` or of their one-byte references, and 300 million replacements of the oldest. None was refused.
