@@ -89,3 +89,29 @@ test "a full table can go on replacing any run of the entries in its own order" 
     expect map.put(key, ()) succeeds
   }
 }
+
+// Each round fills the table with the next whole numbers, and removes one part of its entries. The
+// next round's part is `step` further on.
+fn sweep(capacity: Size, seed: u64, walk: Walk, parts: Int, step: Int, rounds: Int) {
+  part_size = capacity.ceil_div(parts)
+  var map = Table<Int, ()>.new(capacity, seed), key = 0
+  for round in 0..rounds {
+    while map.size < capacity {
+      map.put(key, ())
+      key += 1
+    }
+
+    start = min(round * step % parts * part_size, capacity)
+    remove_run(edit map, walk, start, min(part_size, capacity - start))
+  }
+}
+
+test "a full cache can evict each twentieth of its entries in turn" {
+  set_time_limit(120s)
+  expect sweep(10_000, seed: 1, walk: each(Walk.all), parts: 20, step: 1, rounds: 2000) succeeds
+}
+
+test "a full cache can evict every second part of its entries in turn" {
+  set_time_limit(120s)
+  expect sweep(20_000, seed: 5, walk: :by_retain, parts: 32, step: 2, rounds: 1000) succeeds
+}
