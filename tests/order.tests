@@ -107,11 +107,61 @@ fn sweep(capacity: Size, seed: u64, walk: Walk, parts: Int, step: Int, rounds: I
 }
 
 test "a full cache can evict each twentieth of its entries in turn" {
-  set_time_limit(120s)
   expect sweep(10_000, seed: 1, walk: each(Walk.all), parts: 20, step: 1, rounds: 2000) succeeds
 }
 
 test "a full cache can evict every second part of its entries in turn" {
-  set_time_limit(120s)
   expect sweep(20_000, seed: 5, walk: :by_retain, parts: 32, step: 2, rounds: 1000) succeeds
+}
+
+// A smaller table could hide an uneven order in its overflow area.
+type CacheSize = Int where 3000 <= it <= 6000
+type Parts = Int where 2 <= it <= 100
+
+test "a full table can go on replacing a part of its order, however that part moves" (
+  capacity: CacheSize,
+  seed: u64,
+  parts: Parts,
+  step: u8,
+) {
+  expect sweep(capacity, seed, each(Walk.all), parts, step, rounds: 300) succeeds
+}
+
+test "a full table can go on replacing several parts of its order at once" (
+  capacity: CacheSize,
+  seed: u64,
+  parts: Parts,
+) {
+  (part_size, gap) = (capacity.ceil_div(parts), each(2, 3))
+  var map = Table<Int, ()>.new(capacity, seed)
+  for key in 0..10 * capacity {
+    if map.size == capacity {
+      var place = -1
+      map.retain((_, _) => {
+        place += 1
+        place / part_size % gap != 0
+      })
+    }
+
+    expect map.put(key, ()) succeeds
+  }
+}
+
+// Slots that are never freed only crowd a table of millions, after thousands of rounds. But a small
+// table shows whether there are any.
+test "no entry stays for ever in a cache that always evicts the same part of its order" {
+  (walk, quarter) = (each(Walk.all), each(0..4))
+  var map = Table<Int, ()>.new(10_000, seed: 1)
+  for key in 0..300_000 {
+    if map.size == 10_000 { remove_run(edit map, walk, quarter * 2500, 2500) }
+    map.put(key, ())
+  }
+
+  for key in 0..10_000 { expect not map.has(key) }
+}
+
+test "the smallest caches can evict by their order too" {
+  capacity = each(1, 160, 161, 240, 480, 960)
+  (parts, step) = each((20, 1), (32, 2), (48, 3), (100, 99))
+  expect sweep(capacity, seed: 1, walk: :by_retain, parts: parts, step: step, rounds: 1000) succeeds
 }
