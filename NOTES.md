@@ -17,6 +17,7 @@ None.
 11. A save that any version of the package wrote loads in every later one. So the hash, the layout and the making of handles are part of the format.
 12. Once a table is emptied, no key is found in it until that key is put again, and its size and occupancy figures are the true counts.
 13. Emptying a table changes no other table, not even a copy of it.
+14. A visit or a filter that runs to its end comes to every entry just once. Evicting entries by their place in its order doesn't crowd a table with the default packing, even if that place moves from round to round.
 
 ## Other rules
 - The owner has settled that a key may be refused as `:crowded` below capacity, when all of its slots are taken or retired.

@@ -42,7 +42,7 @@ demo/main.stet is a longer example: `stet build demo/main.stet -o tmp/demo && tm
 | `handle_of(key)` | Returns a checked handle. `handle_by(word, key => key == word)` takes a Str without copying it. |
 | `at(handle)`, `key_at`, `level_at`, `remove_at` | Reach an entry with no hashing, or return none if it has been removed or the handle is another table's. |
 | `tiny_ref_of(key)`, `follow(key, tiny_ref)` | Make and use a one-byte reference, which skips the search. |
-| `each(visit)`, `retain(keep)` | Visit or filter all the entries. |
+| `each(visit)`, `retain(keep)` | Visit or filter all the entries. Both have the same order, but adding or removing any key may change all of it. |
 | `clear()` | Empties the table, so that it can be used again (see below). |
 | `save()`, `Table<K, V>.load(saved, max_capacity)` | Write a table as bytes, and read it back with every link intact (see below). |
 | `size`, `capacity`, `occupancy` | `occupancy.front`, `.back` and `.overflow` each have `used` and `slots`. |
@@ -140,6 +140,8 @@ A key has only 160 slots to choose from, so `put` can fail with `:crowded` below
 
 bench/turnover.stet keeps full tables under four workloads, and with ten million entries none of them even reached the overflow area.
 
+With the default packing, a full cache can also evict entries by their place in the order of `each` or `retain`, whether or not that place moves from round to round. The order shifts as entries come and go, so that's much like evicting at random. To come to each entry in turn, list their handles once, and work through the list.
+
 ## Speed
 
 Nanoseconds for each call, on a full table of Int keys and values in random order, with the built-in Map in brackets. These are from bench/speed.stet on one core of a shared x86-64 server, where times vary by a third or more from run to run.
@@ -158,7 +160,7 @@ The package is tuned for bench/load.stet, which fills tables with linked records
 | One of 1 million, with Text keys of 10 to 40 bytes | 1.7 | 58, and the key's text |
 | 500 of 20,000, with Int keys | 0.5 | 34 |
 
-`each` and `retain` make 16 passes over the table, so that a cache can drop the first entries that they come to without crowding the rest. In the largest of those tables, `each` takes about 20 ns an entry.
+`each` and `retain` go over the table in many laps, so that a cache can evict by their order without crowding it. In the largest of those tables, `each` takes about 25 ns an entry.
 
 ## What's proved
 
@@ -199,9 +201,9 @@ These hold whatever has been done to a table. They're proved for Int values and 
 
 - The hash. Tests check that patterned keys spread evenly under thousands of seeds, that handles and pairs of them spread as well as other keys, that every byte of a key and every secret from the seed counts, and that keys which are close in one table don't crowd one with another seed or size. So it isn't proved that `:crowded` is rare, or that collisions are hard to prepare.
 - That another table's handle is rejected, and the odds of that. Tests try drawn pairs of tables and neighboring ones, and check that their handles differ in all 64 bits as random bytes would.
-- That a full table can go on replacing entries that are chosen by the order of `each` or `retain`. Tests only replace the same part of that order each time. If the part moves, keys can be refused as `:crowded`, which is an open bug in REVIEWS.md.
+- That a full table can go on replacing entries that are chosen by the order of `each` or `retain`. Tests replace a fixed part of that order, a moving part, and several parts at once, and slow/sweeps.stet sweeps tables of up to two million entries.
 - How many removals a slot lasts before it's retired. It's proved how many handles a slot starts with, and what putting or removing an entry uses up, but not the total.
-- That `each` stops at the first failure, and that `retain` asks about each entry just once.
+- That `each` stops at the first failure, and that `retain` asks about each entry just once, in the order of `each`.
 - That an emptied table gives keys the very slots that a new one would, that `clear` runs each value's cleanup just once, and that a later save has none of the old keys.
 - That old saves load. tests/version_1/ has three, which between them have every kind of key, every level and a retired slot.
 - That values other than Ints read back.

@@ -17,6 +17,7 @@ import ./parts/occupancy
 import ./parts/slots { Slots }
 import ./parts/tags { Tag }
 import ./parts/tiny_refs
+import ./parts/walk { Order, Walk }
 
 part parts/round_trip
 
@@ -271,14 +272,15 @@ pub fn Table.follow(self, key: K, tiny_ref: TinyRef) -> edit V? {
   if @slots.holds(slot, key) { @slots.value(slot) } else { none }
 }
 
-// Calls `visit` on every entry, in an order that depends on the seed. It stops if `visit` fails.
+// Calls `visit` on every entry, and stops if it fails. The order depends on the seed, and may
+// change when a key is added or removed.
 pub fn Table.each<K, V, E>(self, visit: fn(Handle<V>, K, V) fails E) fails E {
   // The closure runs once for each slot that has an entry, and for no other.
   claim if succeeds {
     every slot in 0..@slots.count() { tags.visit_slot(slot).calls.size == Int(@has_entry_in(slot)) }
   } except [visit]
 
-  tags.each_used(@tags, slot => {
+  tags.each_used(@tags, @order(), slot => {
     claim Table.visit_entry(_, slot).calls.size == 1 and Table.visit_entry.calls.size == 1 except [
       visit,
     ]
@@ -326,12 +328,14 @@ pub fn Table.retain(edit self, keep: fn(K, V) -> Bool) {
     }
   }
 
-  for pass in 0..layout.walk_step {
+  var walk = Walk(@order(), @slots.count())
+  loop {
+    decreases walk.laps_left
     invariant @is_valid() and @slots.keeps_expired(old @slots)
     invariant every handle: Handle<V> { @keeps_in_place(handle, old self) or @has_expired(handle) }
     invariant @keeps_routes(old self)
     invariant every other in 0..@slots.count() {
-      if layout.is_walked(other, pass, 0)
+      if not walk.has(other)
           and (old @slots).entry(other) is some(entry)
           and not keep(entry.key, entry.value) {
         @slots.entry(other) is none
@@ -340,15 +344,17 @@ pub fn Table.retain(edit self, keep: fn(K, V) -> Bool) {
       }
     }
 
-    for row in 0..@slots.count() / layout.walk_step {
+    var lap = walk.next_lap() else break
+    while lap.next() is some(slot) {
       invariant @is_valid() and @slots.keeps_expired(old @slots)
       invariant every handle: Handle<V> {
         @keeps_in_place(handle, old self) or @has_expired(handle)
       }
 
       invariant @keeps_routes(old self)
+      invariant every other in 0..@slots.count() { not (walk.has(other) and lap.has(other)) }
       invariant every other in 0..@slots.count() {
-        if layout.is_walked(other, pass, row)
+        if not (walk.has(other) or lap.has(other))
             and (old @slots).entry(other) is some(entry)
             and not keep(entry.key, entry.value) {
           @slots.entry(other) is none
@@ -357,7 +363,6 @@ pub fn Table.retain(edit self, keep: fn(K, V) -> Bool) {
         }
       }
 
-      slot = row * layout.walk_step + pass
       is_unwanted = @slots.entry(slot) is some(entry) and not keep(entry.key, entry.value)
       if is_unwanted { _ = @vacate(slot) }
     }
@@ -567,6 +572,18 @@ inline fn Table.prefetch_home(self, hash: u64) {
 }
 
 inline fn Table.uses_overflow(self) -> Bool { @occupancy.overflow.used != 0 }
+
+// The order of `each` and `retain`. It goes by the entries that are here now, so that an emptied
+// table has the same order as a new one.
+inline fn Table.order(self) -> Order {
+  // If a walk always started at the same slot, a cache that skips some places in it would never
+  // free their slots, and the back buckets would fill one by one. So it moves as entries spill.
+  spilled = @size - @occupancy.front.used
+
+  // Laps would slow a tiny or nearly empty table the most, and it has too few entries to need them.
+  is_straight = @capacity <= layout.route_size or @size <= @capacity / 16
+  Order { start: hashing.hash_of(spilled, @hasher), is_straight }
+}
 
 inline fn Table.vacate(edit self, slot: Int) -> Entry<K, V> {
   require 0 <= slot < @slots.count(), @slots.entry(slot) is not none

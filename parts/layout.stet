@@ -11,6 +11,7 @@ import splitmix
 pub const front_size = 64
 pub const back_size = 16
 pub const overflow_size = 64
+pub const route_size = front_size + 2 * back_size + overflow_size
 
 // This gives the back an eighth as many slots as the front.
 const front_buckets_per_back_pair = 4
@@ -135,14 +136,4 @@ fn pick(hash: u64, count: BucketCount) -> Int {
   claim 0 <= result < count
 
   Int(hash.mul_high(u64(count)))
-}
-
-// A walk over all the slots takes them as rows of this many, and each pass has one slot from every
-// row. So any long part of it draws evenly on all the buckets. If it went bucket by bucket, a
-// caller who replaced its first entries would make room in a few buckets, and crowd the others.
-pub const walk_step = back_size
-
-// Whether a walk has been to this slot by the time that it comes to this row of this pass.
-pub spec fn is_walked(slot: Int, pass: Int, row: Int) -> Bool {
-  slot % walk_step < pass or (slot % walk_step == pass and slot / walk_step < row)
 }

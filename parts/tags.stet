@@ -5,7 +5,8 @@
 // With 8 bits, one search in four would read a wrong entry from a full front bucket, and each such
 // read is a cache miss.
 import masks
-import ./layout { Home, Layout, Route, back_size, front_size, is_walked, overflow_size, walk_step }
+import ./layout { Home, Layout, Route, back_size, front_size, overflow_size }
+import ./walk { Order, Walk }
 
 pub type Tag = u16
 
@@ -125,24 +126,30 @@ pub inline fn vacancy(tags: [Tag], route: Route, home: Home) -> Int? {
 }
 
 // Calls `visit` on each slot that has a key's tag, in the order of a walk.
-pub inline fn each_used<E>(tags: [Tag], visit: fn(Int) fails E) fails E {
-  require tags.size % walk_step == 0
+pub inline fn each_used<E>(tags: [Tag], order: Order, visit: fn(Int) fails E) fails E {
+  require tags.size > 0
   claim if succeeds {
     every slot in 0..tags.size { visit_slot(slot).calls.size == Int(tags[slot] > retired) }
   } except [visit]
 
-  for pass in 0..walk_step {
+  var walk = Walk(order, tags.size)
+  loop {
+    decreases walk.laps_left
+
     // Each used slot that has been passed was visited once, and no other has been visited.
     invariant every other in 0..tags.size {
-      visit_slot(other).calls.size == Int(is_walked(other, pass, 0) and tags[other] > retired)
+      visit_slot(other).calls.size == Int(not walk.has(other) and tags[other] > retired)
     }
 
-    for row in 0..tags.size / walk_step {
+    var lap = walk.next_lap() else break
+    while lap.next() is some(slot) {
+      invariant every other in 0..tags.size { not (walk.has(other) and lap.has(other)) }
       invariant every other in 0..tags.size {
-        visit_slot(other).calls.size == Int(is_walked(other, pass, row) and tags[other] > retired)
+        visit_slot(other).calls.size
+          == Int(not (walk.has(other) or lap.has(other)) and tags[other] > retired)
       }
 
-      slot = row * walk_step + pass
+      tags.prefetch(lap.upcoming())
       if tags[slot] > retired { visit_slot(slot, visit) }
     }
   }

@@ -66,6 +66,7 @@ test "just the slots that have a key's tag are visited" {
   var visited = List<Int>()
   each_used(
     tags_with(each(2, 0x8000, 0xffff), used, each(vacant, retired)),
+    Order { start: 0, is_straight: false },
     slot => visited.push(slot),
   )
   expect visited == [0, 32, 100, 31, 255]

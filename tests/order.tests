@@ -123,8 +123,9 @@ test "a full table can go on replacing a part of its order, however that part mo
   seed: u64,
   parts: Parts,
   step: u8,
+  walk: Walk,
 ) {
-  expect sweep(capacity, seed, each(Walk.all), parts, step, rounds: 300) succeeds
+  expect sweep(capacity, seed, walk, parts, step, rounds: 300) succeeds
 }
 
 test "a full table can go on replacing several parts of its order at once" (

@@ -50,3 +50,18 @@ test "each and retain reach every entry of a large table" {
   map.each((_, key, _) => { visits[key] += 1 })
   expect visits == List.filled_by(300_000, key => key % 2)
 }
+
+test "each and retain come to every entry once, in the same order, however full the table is" {
+  var map = Table<Int, ()>.new(each(0, 160, 161, 1000), seed: 1)
+  for size in 0..=map.capacity {
+    if size > 0 { map.put(size - 1, ()) }
+    var visited = List<Int>(), asked = List<Int>(), thinned = copy map
+    map.each((_, key, _) => visited.push(key))
+    thinned.retain((key, _) => {
+      asked.push(key)
+      key % 2 == 0
+    })
+
+    expect asked == visited and visited.sorted() == List.filled_by(size, key => key)
+  }
+}
