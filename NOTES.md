@@ -18,6 +18,7 @@ None.
 12. Once a table is emptied, no key is found in it until that key is put again, and its size and occupancy figures are the true counts.
 13. Emptying a table changes no other table, not even a copy of it.
 14. A visit or a filter that runs to its end comes to every entry just once. Evicting entries by their place in its order doesn't crowd a table with the default packing, even if that place moves from round to round.
+15. A save that succeeds is never refused for the depth of its keys or values. If one is nested too deeply to be read back, `save` fails with `TooDeep`.
 
 ## Other rules
 - The owner has settled that a key may be refused as `:crowded` below capacity, when all of its slots are taken or retired.
@@ -36,5 +37,4 @@ None.
 - A save takes at most 1,000 bytes, 16 for each slot that has ever held an entry, and what its keys and values take when each is written alone. It holds no removed key or value, and the same calls give the same bytes.
 - If keys hash differently now, a save still loads so long as each key is in one of its own slots, and no two are equal. That's usual in a table with one front bucket.
 - A load doesn't ask how an entry came to be in the back or the overflow area. Rule 3 covers the keys that are put afterward.
-- A save fails with `TooDeep` if a key or a value is nested too deeply to be read back.
 - Any handle can be written as bytes, even if its table's values can't.

@@ -118,7 +118,9 @@ The loaded table answers every series of calls as the saved one would have. It c
 | `:does_not_fit` | The format's version is unknown, the keys or values can't be read as these types, or the keys now hash or compare so that one would be lost or be there twice. |
 
 - Forged bytes are refused, or give a table that keeps the rules. But a few bytes can ask for all the slots that `max_capacity` allows, so pass no more than you have memory for. They can also give your own `hash` any key of its type, so it shouldn't panic on any.
-- Each key and value is written as `bytes.encode` would write it. So `stet doc SCHEMAS` says how its type may change, and a field that its line skips isn't saved. `save` fails with `TooDeep` only for a recursive one that's nested too deeply to be read back.
+- Each key and value is written as `bytes.encode` would write it. So `stet doc SCHEMAS` says how its type may change, and a field that its line skips isn't saved.
+- `save` fails with `TooDeep` if a key or a value is nested too deeply to be read back, as a `json.Tree` of over 100 levels is. Remove that entry and save again, or hold such JSON as a `json.RawJson`, which has no limit.
+- To find that out, `save` reads back each key or value whose type holds JSON, a `StandIn` or another reader that's written by hand. That can take as long as saving and loading together. A reader doesn't say why it refuses, so one of yours that refuses what it wrote gives `TooDeep` too.
 - Beside its keys and values, a save takes under 100 bytes, and at most 13 for each slot that has ever held an entry. It holds no removed key or value.
 - With ten million Int keys and values, a save has 180 MB, and saving and loading each take about half a second. Saving needs memory for a second copy of those bytes.
 
@@ -206,7 +208,7 @@ These hold whatever has been done to a table. They're proved for Int values and 
 - That `each` stops at the first failure, and that `retain` asks about each entry just once, in the order of `each`.
 - That an emptied table gives keys the very slots that a new one would, that `clear` runs each value's cleanup just once, and that a later save has none of the old keys.
 - That old saves load. tests/version_1/ has three, which between them have every kind of key, every level and a retired slot.
-- That values other than Ints read back.
+- That values other than Ints read back, and that `save` fails for every key or value that's too deep to.
 - That a save is refused if its keys or values can't be read as the types that you ask for. It doesn't record its types, so those that are written alike aren't told apart: an Int of 3 loads as a `Decimal(2)` of 0.03.
 - The limit on a save's size, as 1,000 bytes and 16 for each slot that was used.
 - How a refusal and the occupancy figures are printed.

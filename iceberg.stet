@@ -395,8 +395,8 @@ pub fn Table.clear(edit self) {
   }
 }
 
-// Returns the bytes that `load` reads. They give away the seed. It fails only if a key or a value
-// contains its own type, and is nested too deeply to be read back.
+// Returns the bytes that `load` reads. They give away the seed. It fails if a key or a value is
+// nested too deeply to be read back.
 pub fn Table.save<K: Hashed + Equal + Owned + Bytes<Anywhere>, V: Owned + Bytes<Anywhere>>(
   self,
 ) -> List<u8> fails TooDeep {

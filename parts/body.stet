@@ -6,6 +6,7 @@
 // A number and a serial fit in 64 bits together, so the first part takes at most 13 bytes. All else
 // that a table keeps is worked out again when it's loaded.
 import bytes { Anywhere, Bytes }
+import ./depth { has_own_reader }
 import ./layout { Packing }
 import ./slots { Entry, Slots }
 
@@ -47,8 +48,19 @@ fn write_slot<K: Owned + Bytes<Anywhere>, V: Owned + Bytes<Anywhere>>(
   head: SlotHead = (slot, row.serial(slot), row.entry(slot) is not none)
   bytes.encode_to(head, edit out)
   entry = row.entry(slot) else return
-  bytes.encode_deep_to(entry.key, edit out)
-  bytes.encode_deep_to(entry.value, edit out)
+  write_next(entry.key, edit out)
+  write_next(entry.value, edit out)
+}
+
+// Writes a key or a value. If only its reader can tell whether it's too deep, it's read back.
+fn write_next<T: Owned + Bytes<Anywhere>>(value: T, edit out: List<u8>) fails TooDeep {
+  claim if is_exact<T>() and bytes.fits(value) {
+    succeeds and out == old out + bytes.written(value)
+  }
+
+  var at = Int(out.size)
+  bytes.encode_deep_to(value, edit out)
+  if has_own_reader<T> and read_next<T>(out, edit at) is none { fail TooDeep {} }
 }
 
 // Reads the value that starts at `at`, and moves past it.
