@@ -90,7 +90,10 @@ import bytes { Bytes }
 import io
 import local/iceberg { Handle, Table }
 
-data Person is Bytes { age: Int, boss: Handle<Person>? = none }
+data Person { age: Int, boss: Handle<Person>? = none }
+
+// Without `is_saved`, a later version's `upgrade` could be skipped.
+Person is Bytes { is_saved = true }
 
 fn main() {
   var staff = Table<Text, Person>.new(1000, seed: Random.bytes(8).load_le64(0))
@@ -118,11 +121,20 @@ The loaded table answers every series of calls as the saved one would have. It c
 | `:does_not_fit` | The format's version is unknown, the keys or values can't be read as these types, or the keys now hash or compare so that one would be lost or be there twice. |
 
 - Forged bytes are refused, or give a table that keeps the rules. But a few bytes can ask for all the slots that `max_capacity` allows, so pass no more than you have memory for. They can also give your own `hash` any key of its type, so it shouldn't panic on any.
-- Each key and value is written as `bytes.encode` would write it. So `stet doc SCHEMAS` says how its type may change, and a field that its line skips isn't saved.
+- Each key and value is written as `bytes.encode` would write it. So a field that its line skips isn't saved.
 - `save` fails with `TooDeep` if a key or a value is nested too deeply to be read back, as a `json.Tree` of over 100 levels is. Remove that entry and save again, or hold such JSON as a `json.RawJson`, which has no limit.
 - To find that out, `save` reads back each key or value whose type holds JSON, a `StandIn` or another reader that's written by hand. That can take as long as saving and loading together. A reader doesn't say why it refuses, so one of yours that refuses what it wrote gives `TooDeep` too.
 - Beside its keys and values, a save takes under 100 bytes, and at most 13 for each slot that has ever held an entry. It holds no removed key or value.
 - With ten million Int keys and values, a save has 180 MB, and saving and loading each take about half a second. Saving needs memory for a second copy of those bytes.
+
+### Changing a key's or a value's type
+
+`stet doc SCHEMAS` says how a saved type may change. A table has further limits, which `stet check` may not warn you of.
+
+**A record in a save is sure to be upgraded only if the key's or value's own type says `is_saved = true`,** as Person does above. That covers the records inside it. It isn't enough that some other type which holds the record says so. Without the mark, an old record may be read as the newest version, so a price of 3 dollars loads as 3 cents.
+
+- If the key or value is a pair, a List or an optional, wrap it in a record of your own from the start, and mark that.
+- If you have saves from before the mark, add it no later than the record's second version. What was saved without it counts as version 1, so a later version would be upgraded again.
 
 ## Density
 

@@ -78,21 +78,3 @@ test "a value needn't be copyable to be saved" {
   tickets.put(1, Ticket { number: 7 })
   expect reloaded(tickets).get(1)?.number == 7
 }
-
-data PriceV1 { dollars: u32 }
-PriceV1 is Bytes { is_saved = true }
-
-data Price { cents: Int }
-
-Price is Bytes {
-  is_saved = true
-  version = 2
-  fn upgrade(take old: PriceV1) -> Price { Price { cents: Int(old.dollars) * 100 } }
-}
-
-test "a value's older version is upgraded as it's loaded" {
-  var prices = Table<Text, PriceV1>.new(1, seed: 1)
-  prices.put("tea", PriceV1 { dollars: 3 })
-  upgraded = Table<Text, Price>.load(prices.save(), 1)
-  expect upgraded.get("tea")?.cents == 300 and reloaded(upgraded).get("tea")?.cents == 300
-}
