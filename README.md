@@ -67,7 +67,9 @@ pub Cell is Hashed {
 }
 ```
 
-So `Table<(Handle<Person>, Handle<Person>), Int>` is a table of links between people. Two handles are the same key just when they're equal. Removing an entry doesn't remove or disturb a key that holds its handle, and the handle of a later entry in that slot is another key.
+Once you've saved a table, its keys have to go on hashing as they did (see "Changing a key's or a value's type").
+
+`Table<(Handle<Person>, Handle<Person>), Int>` is a table of links between people. Two handles are the same key just when they're equal. Removing an entry doesn't remove or disturb a key that holds its handle, and the handle of a later entry in that slot is another key.
 
 The hash is keyed by the seed, so keys that were chosen to collide under one seed spread out under another. But it isn't cryptographic, and makes no promise against someone who can watch where their keys land, as the order of `each` and the one-byte references show. With the same capacity, packing, seed and calls, a key gets the same slot on every run, though not in every version of this package.
 
@@ -135,6 +137,25 @@ The loaded table answers every series of calls as the saved one would have. It c
 
 - If the key or value is a pair, a List or an optional, wrap it in a record of your own from the start, and mark that.
 - If you have saves from before the mark, add it no later than the record's second version. What was saved without it counts as version 1, so a later version would be upgraded again.
+
+**An old save is sure to load only if its keys still hash as they did,** since each has to stay in its slot. Otherwise it may be refused as `:does_not_fit`. So to give a key a new field, add that to the hash only when it isn't the default:
+
+```stet
+import bytes { Bytes }
+import local/iceberg { Hashed, Hasher }
+
+pub data Cell { sheet: Text, row: Int, column: Int = 0 }
+pub Cell is Bytes { is_saved = true }
+
+pub Cell is Hashed {
+  fn hash(self, hasher: Hasher) -> Hasher {
+    before = hasher.add(@sheet).add(@row)
+    if @column == 0 { before } else { before.add(@column) }
+  }
+}
+```
+
+Likewise, an upgraded key has to add the parts that its old version did, and a variant that's hashed by its position can only gain cases at its end. To change a hash anyway, load the save with the old key type, and put its entries in a table with another seed. They get new handles and references there.
 
 ## Density
 

@@ -409,7 +409,9 @@ pub fn Table.save<K: Hashed + Equal + Owned + Bytes<Anywhere>, V: Owned + Bytes<
 }
 
 // Returns a copy of the table that was saved, with every entry in its old slot. A few bytes can ask
-// for all the slots that `max_capacity` allows, so pass no more than you have memory for.
+// for all the slots that `max_capacity` allows, so pass no more than you have memory for. An old
+// save is sure to load only if its keys still hash as they did, and its records are sure to be
+// upgraded only if the key's or value's own type says `is_saved = true`.
 pub fn Table.load<K: Hashed + Equal + Owned + Bytes<Anywhere>, V: Owned + Bytes<Anywhere>>(
   saved: [u8],
   max_capacity: Size,

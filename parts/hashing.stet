@@ -26,7 +26,7 @@ pub fn seeded(seed: u64) -> Hasher {
 }
 
 // What a table asks of its keys. Equal keys have to add the same parts, and different keys should
-// add different ones.
+// add different ones. A key that has been saved has to go on adding the parts that it did then.
 //
 //     pub Cell is Hashed {
 //       fn hash(self, hasher: Hasher) -> Hasher { hasher.add(@row).add(@column) }
