@@ -39,7 +39,7 @@ demo/main.stet is a longer example: `stet build demo/main.stet -o tmp/demo && tm
 | `Table<K, V>.new(capacity, seed, packing)` | Allocates all the slots. `packing` is optional (see below). |
 | `put(key, value)` | Stores or replaces a value, and returns the entry's handle. Fails with `:full` or `:crowded`. |
 | `get(key)`, `has(key)`, `remove(key)` | Work as a Map's do. |
-| `handle_of(key)` | Returns a checked handle. `handle_by(word, key => key == word)` takes a Str without copying it. |
+| `handle_of(key)` | Returns a checked handle. `handle_by(word, key => key == word)` takes a stand-in, such as a Str, without copying it (see below). |
 | `at(handle)`, `key_at`, `level_at`, `remove_at` | Reach an entry with no hashing, or return none if it has been removed or the handle is another table's. |
 | `tiny_ref_of(key)`, `follow(key, tiny_ref)` | Make and use a one-byte reference, which skips the search. |
 | `each(visit)`, `retain(keep)` | Visit or filter all the entries. Both have the same order, but adding or removing any key may change all of it. |
@@ -72,6 +72,20 @@ Once you've saved a table, its keys have to go on hashing as they did (see "Chan
 `Table<(Handle<Person>, Handle<Person>), Int>` is a table of links between people. Two handles are the same key just when they're equal. Removing an entry doesn't remove or disturb a key that holds its handle, and the handle of a later entry in that slot is another key.
 
 The hash is keyed by the seed, so keys that were chosen to collide under one seed spread out under another. But it isn't cryptographic, and makes no promise against someone who can watch where their keys land, as the order of `each` and the one-byte references show. With the same capacity, packing, seed and calls, a key gets the same slot on every run, though not in every version of this package.
+
+## Looking up by a stand-in
+
+**`handle_by` is sure to find a key only if the stand-in hashes as the key does.** Otherwise it usually gives none, and nothing warns you. These built-in kinds hash alike:
+
+| Key | What can stand in for it |
+|-|-|
+| An integer, a Bool or a Char | Any of those with the same number. A Bool is 0 or 1, and a Char is its code point. |
+| A Text | A Str or a Text, but not its bytes or its Chars. |
+| A handle | The same handle. |
+| A pair or an array | A pair or an array whose parts stand in for its own, in order, but not a List. |
+| A List | A List whose items stand in for its own, but not an array, a pair or a Str. |
+
+The literal `[1, 2]` is an array when it's a stand-in, so it misses a List key. Declare it first, as in `wanted: List<Int> = [1, 2]`, or call `handle_of([1, 2])`. A stand-in for a type of your own has to add the same parts as its `hash` does.
 
 ## Emptying a table
 
@@ -240,6 +254,8 @@ These hold whatever has been done to a table. They're proved for Int values and 
 - How many removals a slot lasts before it's retired. It's proved how many handles a slot starts with, and what putting or removing an entry uses up, but not the total.
 - That `each` stops at the first failure, and that `retain` asks about each entry just once, in the order of `each`.
 - That an emptied table gives keys the very slots that a new one would, that `clear` runs each value's cleanup just once, and that a later save has none of the old keys.
+- Which kinds can stand in for which, apart from a Str for a Text.
+- That marked records are upgraded, and that a key can gain a field.
 - That old saves load. tests/version_1/ has three, which between them have every kind of key, every level and a retired slot.
 - That values other than Ints read back, and that `save` fails for every key or value that's too deep to.
 - That a save is refused if its keys or values can't be read as the types that you ask for. It doesn't record its types, so those that are written alike aren't told apart: an Int of 3 loads as a `Decimal(2)` of 0.03.

@@ -193,7 +193,8 @@ pub inline fn Table.remove(edit self, key: K) -> ignorable V? {
 pub inline fn Table.handle_of(self, key: K) -> Handle<V>? { @slots.handle(try @slot_of(key)) }
 
 // Looks a key up by a stand-in that adds the same parts to a Hasher, which saves building the key.
-// `get` copies a Str into a Text, and `handle_by(word, key => key == word)` doesn't.
+// `get` copies a Str into a Text, and `handle_by(word, key => key == word)` doesn't. Any other
+// stand-in may miss the key, as an array such as the literal `[1, 2]` misses a List.
 pub fn Table.handle_by(self, stand_in: any Hashed, is_key: pure fn(K) -> Bool) -> Handle<V>? {
   claim if result is some(handle) { @key_at(handle) is some(key) and is_key(key) }
 
