@@ -334,7 +334,7 @@ pub fn Table.retain(edit self, keep: fn(K, V) -> Bool) {
     decreases walk.laps_left
     invariant @is_valid() and @slots.keeps_expired(old @slots)
     invariant every handle: Handle<V> { @keeps_in_place(handle, old self) or @has_expired(handle) }
-    invariant @keeps_routes(old self)
+    invariant @keeps_routes(old self) and @slots.has_only_lost(old @slots)
     invariant every other in 0..@slots.count() {
       if not walk.has(other)
           and (old @slots).entry(other) is some(entry)
@@ -352,7 +352,7 @@ pub fn Table.retain(edit self, keep: fn(K, V) -> Bool) {
         @keeps_in_place(handle, old self) or @has_expired(handle)
       }
 
-      invariant @keeps_routes(old self)
+      invariant @keeps_routes(old self) and @slots.has_only_lost(old @slots)
       invariant every other in 0..@slots.count() { not (walk.has(other) and lap.has(other)) }
       invariant every other in 0..@slots.count() {
         if not (walk.has(other) or lap.has(other))

@@ -294,6 +294,13 @@ pub spec fn Slots.keeps_others(self, slot: Int, before: Slots<K, V>) -> Bool {
   }
 }
 
+// Every slot is empty, or has the entry that it had before.
+pub spec fn Slots.has_only_lost(self, before: Slots<K, V>) -> Bool {
+  @count() == before.count() and every slot in 0..@count() {
+    @cells[slot].entry is none or identical(@cells[slot].entry, before.cells[slot].entry)
+  }
+}
+
 pub spec fn Slots.has_distinct_keys<K: Owned + Equal, V>(self) -> Bool {
   every i in 0..@cells.size {
     every j in 0..@cells.size {
