@@ -109,9 +109,6 @@ pub inline fn Walk.next_lap(edit self) -> Lap? {
   lap = @lap
   prove every slot in 0..@end {
     (slot % lap.stride == @origin) == (origin_of(slot, @is_straight) == @origin)
-  } by {
-    lap_keeps_column(slot, lap.stride)
-    lap_keeps_column(slot, stride_of(slot, @is_straight))
   }
 
   prove lap.slot % lap.stride == @origin
@@ -157,9 +154,4 @@ spec fn origin_of(slot: Slot, is_straight: Bool) -> Int {
 spec fn gap(from: Int, to: Int) -> Int {
   ahead = most_laps * (to % row_size - from % row_size) + (to / row_size - from / row_size)
   if ahead > 0 { ahead } else { ahead + most_laps * row_size }
-}
-
-proof fn lap_keeps_column(slot: Slot, stride: Stride) {
-  require stride % row_size == 0
-  claim slot % stride % row_size == slot % row_size
 }
