@@ -41,6 +41,7 @@ pub type Table<K: Hashed + Equal + Owned, V: Owned> {
   tags: List<Tag>,
   slots: Slots<K, V>,
   latest_slot: Int,
+  slot_sum: u32,  // The wrapped sum of the used slots' numbers, which `order` draws on.
   seed: u64,
   packing: Packing,
 }
@@ -53,6 +54,7 @@ pub type Table<K: Hashed + Equal + Owned, V: Owned> {
 
   // A save leaves out what can be worked out again.
   claim come_from(@capacity, @seed, @packing, @layout, @hasher, @slots.mark)
+  claim @slot_sum == tags.slot_sum(@tags)
 
   // No expired handle is revived, and no route changes. The exceptions only lend a value, and
   // `write_in_place` in proved.stet says the same of them.
@@ -89,6 +91,8 @@ pub fn Table.new(capacity: Size, seed: u64, packing: Packing = :turnover) -> Tab
 
   buckets = Layout(capacity, packing)
   seeded = hashing.seeded(seed)
+  all_vacant = List.filled(buckets.slot_count(), tags.vacant)
+  proof tags.sum_of_vacant(all_vacant)
 
   Table {
     capacity,
@@ -97,10 +101,11 @@ pub fn Table.new(capacity: Size, seed: u64, packing: Packing = :turnover) -> Tab
     // Without the size, keys that are neighbors in a large table would share a small one's buckets.
     hasher: seeded.add(buckets.slot_count()),
     layout: buckets,
-    tags: List.filled(buckets.slot_count(), tags.vacant),
+    tags: all_vacant,
     // The layout wouldn't do for the mark, since several capacities and packings share each one.
     slots: Slots(buckets.slot_count(), mark: hashing.hash_of((capacity, Int(packing)), seeded)),
     latest_slot: 0,
+    slot_sum: 0,
     seed,
     packing,
   }
@@ -160,7 +165,9 @@ pub inline fn Table.put(edit self, take key: K, take value: V) -> ignorable Hand
   }
 
   @tags[slot] = tags.tag_of(hash)
+  proof tags.sum_after_write(old @tags, @tags, slot)
   @latest_slot = slot
+  @slot_sum = @slot_sum +% u32.wrap(slot)
   @size += 1
   @occupancy.of(@layout.level_of(slot)).used += 1
   @slots.fill(slot, Entry { key, value })
@@ -518,6 +525,8 @@ fn Table.restore_entry(edit self, slot: Int, serial: u64, take entry: Entry<K, V
   if @search(entry.key, hash) is not none { return false }
 
   @tags[slot] = tags.tag_of(hash)
+  proof tags.sum_after_write(old @tags, @tags, slot)
+  @slot_sum = @slot_sum +% u32.wrap(slot)
   @size += 1
   @occupancy.of(@layout.level_of(slot)).used += 1
   @slots.restore(slot, serial, entry)
@@ -537,6 +546,7 @@ fn Table.restore_empty(edit self, slot: Int, serial: u64) {
   }
 
   proof {
+    tags.sum_after_write(old @tags, @tags, slot)
     (back, overflow) = (@layout.back_start(), @layout.overflow_start())
     count_after_write(old @tags, @tags, slot, back, overflow, tag => tag > tags.retired)
     count_after_write(old @tags, @tags, slot, back, overflow, tag => tag != tags.retired)
@@ -576,16 +586,20 @@ inline fn Table.prefetch_home(self, hash: u64) {
 
 inline fn Table.uses_overflow(self) -> Bool { @occupancy.overflow.used != 0 }
 
-// The order of `each` and `retain`. It goes by the entries that are here now, so that an emptied
-// table has the same order as a new one.
-inline fn Table.order(self) -> Order {
-  // If a walk always started at the same slot, a cache that skips some places in it would never
-  // free their slots, and the back buckets would fill one by one. So it moves as entries spill.
-  spilled = @size - @occupancy.front.used
+// The order of `each` and `retain`. If it never changed, a cache that skips some places in it would
+// never free their slots, and the back buckets would fill one by one. So it starts at an entry
+// that's drawn again whenever a key comes or goes, and any entry is as likely at any place.
+fn Table.order(self) -> Order {
+  // A tiny or nearly empty table has too few entries to need that, and would be slowed the most.
+  if @capacity > layout.route_size and @size > @capacity / 16 {
+    // An empty slot won't do, since evicting from there would empty the emptiest buckets first.
+    for attempt in 0..@tags.size {
+      start = hashing.hash_of((@slot_sum, attempt), @hasher) % u64(@tags.size)
+      if @tags[Int(start)] > tags.retired { return Order { start, is_straight: false } }
+    }
+  }
 
-  // Laps would slow a tiny or nearly empty table the most, and it has too few entries to need them.
-  is_straight = @capacity <= layout.route_size or @size <= @capacity / 16
-  Order { start: hashing.hash_of(spilled, @hasher), is_straight }
+  Order { start: 0, is_straight: true }
 }
 
 inline fn Table.vacate(edit self, slot: Int) -> Entry<K, V> {
@@ -612,6 +626,7 @@ inline fn Table.vacate(edit self, slot: Int) -> Entry<K, V> {
   edit figures = @occupancy.of(@layout.level_of(slot))
   figures.used -= 1
   @size -= 1
+  @slot_sum = @slot_sum -% u32.wrap(slot)
 
   if @slots.is_worn_out(slot) {
     @tags[slot] = tags.retired
@@ -621,6 +636,7 @@ inline fn Table.vacate(edit self, slot: Int) -> Entry<K, V> {
   }
 
   proof {
+    tags.sum_after_write(old @tags, @tags, slot)
     (back, overflow) = (@layout.back_start(), @layout.overflow_start())
     count_after_write(old @tags, @tags, slot, back, overflow, tag => tag > tags.retired)
     count_after_write(old @tags, @tags, slot, back, overflow, tag => tag != tags.retired)
@@ -668,6 +684,7 @@ pub spec fn Table.is_same_as(self, other: Table<K, V>) -> Bool {
     and (@seed, @packing) == (other.seed, other.packing)
     and @keeps_routes(other)
     and @tags == other.tags
+    and @slot_sum == other.slot_sum
     and identical(@slots, other.slots)
 }
 

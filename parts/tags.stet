@@ -231,3 +231,37 @@ pub spec fn room_in(tags: [Tag], back_start: Int) -> Int {
   bucket = tags.slice(back_start, back_start + back_size) else return 0
   bucket.count(tag => tag == vacant)
 }
+
+// The wrapped sum of the numbers of the slots that have a key's tag.
+pub spec fn slot_sum(tags: [Tag]) -> u32 {
+  opaque
+  tag = tags.last() else return 0
+  last = tags.size - 1
+  slot_sum(tags[..last]) +% share_of_sum(last, tag)
+}
+
+spec fn share_of_sum(slot: Int, tag: Tag) -> u32 {
+  if tag > retired { u32.wrap(slot) } else { 0 }
+}
+
+pub proof fn sum_of_vacant(tags: [Tag]) {
+  require every tag in tags { tag == vacant }
+  claim slot_sum(tags) == 0
+
+  if tags.size > 0 { sum_of_vacant(tags[..tags.size - 1]) }
+}
+
+// Writing one tag changes just that slot's share of the sum.
+pub proof fn sum_after_write(before: [Tag], after: [Tag], slot: Int) {
+  require 0 <= slot < before.size, after.size == before.size
+  require after == before.with_item_at(slot, after[slot])
+  claim slot_sum(after)
+    == (slot_sum(before) -% share_of_sum(slot, before[slot])) +% share_of_sum(slot, after[slot])
+
+  last = before.size - 1
+  if slot < last {
+    sum_after_write(before[..last], after[..last], slot)
+  } else {
+    prove after[..last] == before[..last]
+  }
+}

@@ -166,3 +166,24 @@ test "the smallest caches can evict by their order too" {
   (parts, step) = each((20, 1), (32, 2), (48, 3), (100, 99))
   expect sweep(capacity, seed: 1, walk: :by_retain, parts: parts, step: step, rounds: 1000) succeeds
 }
+
+data Enough {}
+
+test "a full cache can go on evicting a few entries near the start of a visit that it stops" {
+  (start, count) = each((0, 1), (1, 1), (5, 10), (50, 1))
+  var map = Table<Int, ()>.new(20_000, seed: 3)
+  for key in 0..400_000 {
+    if map.size == 20_000 {
+      var handles = List<Handle<()>>()
+      map.each((handle, _, _) => {
+        handles.push(handle)
+        if handles.size == start + count { fail Enough {} }
+      }) catch _ {}
+
+      for handle in handles[start..] { map.remove_at(handle) }
+    }
+
+    expect map.put(key, ()) succeeds
+    expect map.occupancy.overflow.used == 0
+  }
+}
