@@ -259,9 +259,5 @@ pub proof fn sum_after_write(before: [Tag], after: [Tag], slot: Int) {
     == (slot_sum(before) -% share_of_sum(slot, before[slot])) +% share_of_sum(slot, after[slot])
 
   last = before.size - 1
-  if slot < last {
-    sum_after_write(before[..last], after[..last], slot)
-  } else {
-    prove after[..last] == before[..last]
-  }
+  if slot < last { sum_after_write(before[..last], after[..last], slot) }
 }
