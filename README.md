@@ -99,7 +99,7 @@ It counts as removing each entry, so the old handles are rejected for ever. That
 
 ## Saving and loading
 
-A table can be saved if Stet's `bytes` can write its keys and values. Handles and one-byte references can be written too: alone, in your own records, or in any table's keys and values.
+A table can be saved if Stet's `bytes` can write and read its keys and values. Handles and one-byte references can be written too: alone, in your own records, or in any table's keys and values.
 
 ```stet
 import bytes { Bytes }
@@ -189,7 +189,7 @@ A key has only 160 slots to choose from, so `put` can fail with `:crowded` below
 
 bench/turnover.stet keeps full tables under four workloads, and with ten million entries none of them even reached the overflow area.
 
-With the default packing, a full cache can also evict entries by their place in the order of `each` or `retain`, whether or not that place moves from round to round. The order shifts as entries come and go, so that's much like evicting at random. To come to each entry in turn, list their handles once, and work through the list.
+With the default packing, a full cache can also evict entries by their place in the order of `each` or `retain`, whether or not that place moves from round to round. In all but the smallest tables, the order shifts as entries come and go, so that's much like evicting at random. To come to each entry in turn, list their handles once, and work through the list.
 
 ## Speed
 
@@ -257,7 +257,7 @@ These hold whatever has been done to a table. They're proved for Int values and 
 - Which kinds can stand in for which, apart from a Str for a Text.
 - That marked records are upgraded, and that a key can gain a field.
 - That old saves load. tests/version_1/ has three, which between them have every kind of key, every level and a retired slot.
-- That values other than Ints read back, and that `save` fails for every key or value that's too deep to.
+- That values other than Ints read back, and that `save` fails for every key or value that's nested too deeply.
 - That a save is refused if its keys or values can't be read as the types that you ask for. It doesn't record its types, so those that are written alike aren't told apart: an Int of 3 loads as a `Decimal(2)` of 0.03.
 - The limit on a save's size, as 1,000 bytes and 16 for each slot that was used.
 - How a refusal and the occupancy figures are printed.
