@@ -1,19 +1,12 @@
 // An emptied table can be used like a new one, but never takes its old handles back.
 import iceberg { Handle, Hashed, Hasher, Table }
-import ./keys { clash, table_of_clashes }
-import ./saving { reloaded }
+import ./helpers { clash, keys_in_order, reloaded, table_of_clashes }
 
 fn ann_and_bo() -> Table<Text, Int> {
   var staff = Table<Text, Int>.new(50, seed: 1)
   staff.put("Ann", 51)
   staff.put("Bo", 29)
   staff
-}
-
-fn keys_in_order<K: Hashed + Equal + Owned + Copy>(map: Table<K, Int>) -> List<K> {
-  var visited = List<K>()
-  map.each((_, key, _) => visited.push(key))
-  visited
 }
 
 test "an emptied table has no entries, and takes new ones" {

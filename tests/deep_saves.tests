@@ -2,7 +2,7 @@
 import bytes { Anywhere, Bytes }
 import iceberg { Hashed, Hasher, Table }
 import json { Json }
-import ./saving { reloaded }
+import ./helpers { Folder, reloaded }
 
 data Doc is Bytes { body: json.Tree }
 
@@ -66,7 +66,6 @@ fn reads_back<T: Owned + Bytes<Anywhere>>(item: T) -> Bool {
 type Message = empty | attached(Box<Doc>)
 Message is Bytes { is_saved = true }
 
-data Folder is Bytes { inside: List<Folder> }
 data Thread is Bytes { replies: List<Thread>, doc: Doc? = none }
 data Request is Json { body: json.Tree }
 

@@ -1,5 +1,6 @@
 // A table rejects the handles of any table that was made with another seed, capacity or packing.
 import iceberg { Handle, Packing, Table }
+import ./helpers { Shape, list_visit }
 
 test "Ann's handle in staff doesn't find Bo in guests" {
   var staff = Table<Text, Int>.new(50, seed: 1), guests = Table<Text, Int>.new(50, seed: 6)
@@ -25,14 +26,8 @@ fn filled(
   map
 }
 
-fn handles_of(map: Table<Int, Int>) -> List<Handle<Int>> {
-  var handles = List<Handle<Int>>()
-  map.each((handle, _, _) => handles.push(handle))
-  handles
-}
-
 fn count_accepted(map: Table<Int, Int>, from: Table<Int, Int>) -> Int {
-  handles_of(from).count(handle => map.at(handle) is not none)
+  list_visit(from, (handle, _) => handle).count(handle => map.at(handle) is not none)
 }
 
 test "tables whose capacities differ by one reject each other's handles" {
@@ -66,11 +61,9 @@ test "a copy accepts the handles that were good when it was copied" {
 
 type Capacity = Int where 0 <= it <= 500
 
-data Shape { capacity: Capacity, seed: u64, packing: Packing }
-
 // Puts `puts` keys in a new table, dropping the oldest whenever it's half full. Returns the table
 // and every handle that it gave out.
-fn used(shape: Shape, puts: Int) -> (Table<Int, Int>, List<Handle<Int>>) {
+fn used(shape: Shape<Capacity>, puts: Int) -> (Table<Int, Int>, List<Handle<Int>>) {
   var map = Table<Int, Int>.new(shape.capacity, shape.seed, shape.packing)
   var handles = List<Handle<Int>>()
   if shape.capacity == 0 { return (map, handles) }
@@ -84,11 +77,11 @@ fn used(shape: Shape, puts: Int) -> (Table<Int, Int>, List<Handle<Int>>) {
 }
 
 test "a table rejects every handle of one that differs in any way, and stays as it was" (
-  ours: Shape,
-  other: Shape,
+  ours: Shape<Capacity>,
+  other: Shape<Capacity>,
   puts: u8,
 ) {
-  theirs = Shape {
+  theirs = Shape<Capacity> {
     capacity: each(ours.capacity, other.capacity),
     seed: each(ours.seed, other.seed),
     packing: each(Packing.all),
@@ -119,7 +112,7 @@ test "no two of a grid of neighboring tables accept each other's handles" {
   }
 
   for i, owner in tables {
-    handles = handles_of(owner)
+    handles = list_visit(owner, (handle, _) => handle)
     for j, map in tables {
       expect handles.count(handle => map.at(handle) is not none) == if i == j { 50 } else { 0 }
     }

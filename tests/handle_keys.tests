@@ -1,6 +1,6 @@
 // A handle can be a key, or a part of one.
 import iceberg { Handle, Hashed, Hasher, Table }
-import ./keys { clash, table_of_clashes }
+import ./helpers { Sensor, clash, table_of_clashes }
 
 test "a link is keyed by its ends in order, and outlasts the entry at either" {
   var staff = Table<Text, Int>.new(50, seed: 1)
@@ -30,9 +30,6 @@ test "each entry that a slot has had is another key" {
 
   for round, handle in handles { expect rounds.get(handle) == round }
 }
-
-// This can't be copied or hashed, and isn't always equal to itself.
-unique type Sensor { reading: F64 }
 
 data Channel { sensor: Handle<Sensor>, name: Text }
 

@@ -1,5 +1,5 @@
 import iceberg { Level, Packing, Table }
-import ./keys { Clash, clash, table_of_clashes }
+import ./helpers { Clash, clash, table_of_clashes }
 
 fn occupancy_after(clashes: Int) -> Text { "{table_of_clashes(clashes).occupancy}" }
 

@@ -1,14 +1,7 @@
 // What's refused as damaged, and what as not fitting.
 import bytes { Bytes }
 import iceberg { Hashed, Hasher, Table }
-import ./saving { Person }
-
-pub fn saved_staff() -> List<u8> {
-  var staff = Table<Text, Person>.new(50, seed: 1)
-  ann = staff.put("Ann", Person { age: 51 })
-  staff.put("Bo", Person { age: 29, boss: ann })
-  staff.save()
-}
+import ./helpers { Person, saved_staff }
 
 test "a save that's cut short, added to or changed in any one byte is damaged" {
   var saved = saved_staff()

@@ -2,9 +2,7 @@
 // ever. Don't write them again: if one fails here, then users' saves fail too.
 import bytes { Bytes }
 import iceberg { Handle, Hashed, Hasher, Table, TinyRef }
-import ./keys { Clash, clash }
-import ./load_refusals { saved_staff }
-import ./saving { Person }
+import ./helpers { Clash, Person, clash, saved_staff }
 
 const staff_save: [u8] = embed "version_1/staff.bin"
 const staff_links: [u8] = embed "version_1/staff_links.bin"

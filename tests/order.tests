@@ -1,6 +1,7 @@
 // The order of `each` and `retain` comes from the hash. Choosing entries by that order mustn't
 // leave a table with keys that crowd each other.
-import iceberg { Handle, Hashed, Packing, Table }
+import iceberg { Hashed, Table }
+import ./helpers { Shape, list_visit }
 
 test "the first tenth of a table fits in a smaller one with the same seed" {
   var large = Table<Int, ()>.new(10_000, seed: 77), small = Table<Int, ()>.new(1000, seed: 77)
@@ -15,11 +16,9 @@ test "the first tenth of a table fits in a smaller one with the same seed" {
 type Capacity = Int where 0 <= it <= 2000
 type Ratio = Int where 1 <= it <= 20
 
-data Shape { capacity: Capacity, seed: u64, packing: Packing }
-
 // Fills a table from the first keys of one that's `ratio` times as large, and has the same seed.
 fn copy_of_first_keys<K: Hashed + Equal + Owned + Copy>(
-  shape: Shape,
+  shape: Shape<Capacity>,
   ratio: Ratio,
   key_of: fn(Int) -> K,
 ) -> Table<K, ()> {
@@ -33,7 +32,10 @@ fn copy_of_first_keys<K: Hashed + Equal + Owned + Copy>(
   small
 }
 
-test "any table can be filled from the first keys of another" (shape: Shape, ratio: Ratio) {
+test "any table can be filled from the first keys of another" (
+  shape: Shape<Capacity>,
+  ratio: Ratio,
+) {
   expect copy_of_first_keys(shape, ratio, id => id).size == shape.capacity
   expect copy_of_first_keys<Text>(shape, ratio, id => "{id}").size == shape.capacity
 }
@@ -50,14 +52,14 @@ test "a full cache has room again after it drops the first quarter of its entrie
   expect cache.size == 10_000
 }
 
-type Walk = by_each | by_retain
+// Which call a cache uses to choose the entries that it removes.
+type Eviction = by_each | by_retain
 
-// Removes the entries that the walk comes to from its `start`th step on, `count` of them.
-fn remove_run(edit map: Table<Int, ()>, walk: Walk, start: Int, count: Int) {
-  match walk {
+// Removes `count` entries, from place `start` in the table's order on.
+fn remove_run(edit map: Table<Int, ()>, eviction: Eviction, start: Int, count: Int) {
+  match eviction {
     :by_each => {
-      var handles = List<Handle<()>>()
-      map.each((handle, _, _) => handles.push(handle))
+      handles = list_visit(map, (handle, _) => handle)
       for handle in handles[start..start + count] { map.remove_at(handle) }
     }
     :by_retain => {
@@ -78,12 +80,12 @@ test "a full table can go on replacing any run of the entries in its own order" 
   position: Percent,
   share: Percent,
 ) {
-  walk = each(Walk.all)
+  eviction = each(Eviction.all)
   count = (capacity * max(share, 1)).ceil_div(100)
   var map = Table<Int, ()>.new(capacity, seed)
   for key in 0..5 * capacity {
     if map.size == capacity {
-      remove_run(edit map, walk, (capacity - count) * position / 100, count)
+      remove_run(edit map, eviction, (capacity - count) * position / 100, count)
     }
 
     expect map.put(key, ()) succeeds
@@ -92,7 +94,7 @@ test "a full table can go on replacing any run of the entries in its own order" 
 
 // Each round fills the table with the next whole numbers, and removes one part of its entries. The
 // next round's part is `step` further on.
-fn sweep(capacity: Size, seed: u64, walk: Walk, parts: Int, step: Int, rounds: Int) {
+fn sweep(capacity: Size, seed: u64, eviction: Eviction, parts: Int, step: Int, rounds: Int) {
   part_size = capacity.ceil_div(parts)
   var map = Table<Int, ()>.new(capacity, seed), key = 0
   for round in 0..rounds {
@@ -102,16 +104,23 @@ fn sweep(capacity: Size, seed: u64, walk: Walk, parts: Int, step: Int, rounds: I
     }
 
     start = min(round * step % parts * part_size, capacity)
-    remove_run(edit map, walk, start, min(part_size, capacity - start))
+    remove_run(edit map, eviction, start, min(part_size, capacity - start))
   }
 }
 
 test "a full cache can evict each twentieth of its entries in turn" {
-  expect sweep(10_000, seed: 1, walk: each(Walk.all), parts: 20, step: 1, rounds: 2000) succeeds
+  expect sweep(
+    10_000,
+    seed: 1,
+    eviction: each(Eviction.all),
+    parts: 20,
+    step: 1,
+    rounds: 2000,
+  ) succeeds
 }
 
 test "a full cache can evict every second part of its entries in turn" {
-  expect sweep(20_000, seed: 5, walk: :by_retain, parts: 32, step: 2, rounds: 1000) succeeds
+  expect sweep(20_000, seed: 5, eviction: :by_retain, parts: 32, step: 2, rounds: 1000) succeeds
 }
 
 // A smaller table could hide an uneven order in its overflow area.
@@ -123,9 +132,9 @@ test "a full table can go on replacing a part of its order, however that part mo
   seed: u64,
   parts: Parts,
   step: u8,
-  walk: Walk,
+  eviction: Eviction,
 ) {
-  expect sweep(capacity, seed, walk, parts, step, rounds: 300) succeeds
+  expect sweep(capacity, seed, eviction, parts, step, rounds: 300) succeeds
 }
 
 test "a full table can go on replacing several parts of its order at once" (
@@ -151,10 +160,10 @@ test "a full table can go on replacing several parts of its order at once" (
 // Slots that are never freed only crowd a table of millions, after thousands of rounds. But a small
 // table shows whether there are any.
 test "no entry stays for ever in a cache that always evicts the same part of its order" {
-  (walk, quarter) = (each(Walk.all), each(0..4))
+  (eviction, quarter) = (each(Eviction.all), each(0..4))
   var map = Table<Int, ()>.new(10_000, seed: 1)
   for key in 0..300_000 {
-    if map.size == 10_000 { remove_run(edit map, walk, quarter * 2500, 2500) }
+    if map.size == 10_000 { remove_run(edit map, eviction, quarter * 2500, 2500) }
     map.put(key, ())
   }
 
@@ -164,22 +173,22 @@ test "no entry stays for ever in a cache that always evicts the same part of its
 test "the smallest caches can evict by their order too" {
   capacity = each(1, 160, 161, 240, 480, 960)
   (parts, step) = each((20, 1), (32, 2), (48, 3), (100, 99))
-  expect sweep(capacity, seed: 1, walk: :by_retain, parts: parts, step: step, rounds: 1000) succeeds
+  expect sweep(
+    capacity,
+    seed: 1,
+    eviction: :by_retain,
+    parts: parts,
+    step: step,
+    rounds: 1000,
+  ) succeeds
 }
-
-data Enough {}
 
 test "a full cache can go on evicting a few entries near the start of a visit that it stops" {
   (start, count) = each((0, 1), (1, 1), (5, 10), (50, 1))
   var map = Table<Int, ()>.new(20_000, seed: 3)
   for key in 0..400_000 {
     if map.size == 20_000 {
-      var handles = List<Handle<()>>()
-      map.each((handle, _, _) => {
-        handles.push(handle)
-        if handles.size == start + count { fail Enough {} }
-      }) catch _ {}
-
+      handles = list_visit(map, (handle, _) => handle, limit: start + count)
       for handle in handles[start..] { map.remove_at(handle) }
     }
 

@@ -1,7 +1,7 @@
 // What a save holds, and what can be saved.
 import bytes { Bytes }
 import iceberg { Hashed, Hasher, Table, TinyRef }
-import ./saving { reloaded }
+import ./helpers { Folder, reloaded }
 
 test "a new table saves in at most 1,000 bytes" {
   expect Table<Int, Int>.new(1_000_000, seed: u64.max_value()).save().size <= 1000
@@ -49,8 +49,6 @@ test "keys that aren't equal to themselves each keep their entry" {
   expect loaded.at(first) == 1 and loaded.at(second) == 2 and not loaded.has(key)
   expect loaded.key_at(first)?.source == key.source
 }
-
-data Folder is Bytes { inside: List<Folder> }
 
 fn table_of_folders(depth: Int) -> Table<Int, Folder> {
   var folder = Folder { inside: [] }, folders = Table<Int, Folder>.new(1, seed: 1)

@@ -1,15 +1,7 @@
 // A loaded table is a copy of the one that was saved.
-import bytes { Anywhere, Bytes }
-import iceberg { Handle, Hashed, Table, TinyRef }
-import ./keys { Clash, clash, table_of_clashes }
-
-pub data Person is Bytes { age: Int, boss: Handle<Person>? = none }
-
-pub fn reloaded<K: Hashed + Equal + Owned + Bytes<Anywhere>, V: Owned + Bytes<Anywhere>>(
-  map: Table<K, V>,
-) -> Table<K, V> {
-  Table<K, V>.load(map.save(), map.capacity)
-}
+import bytes
+import iceberg { Handle, Table, TinyRef }
+import ./helpers { Person, clash, keys_in_order, reloaded, table_of_clashes }
 
 test "handles and references find their entries in the loaded table" {
   var staff = Table<Text, Person>.new(50, seed: 1)
@@ -41,19 +33,13 @@ test "a table of capacity 0 loads with a limit of 0, and is full" {
   expect loaded.put("Ann", 51) fails :full
 }
 
-fn ids_in_order(map: Table<Clash, Int>) -> List<Int> {
-  var ids = List<Int>()
-  map.each((_, key, _) => ids.push(key.id))
-  ids
-}
-
 test "entries that spilled stay where they were, though their front bucket has room" {
   var map = table_of_clashes(160)
   for id in 0..10 { map.remove(clash(id)) }
 
   var loaded = reloaded(map)
   expect "{loaded.occupancy}" == "front 54/1088, back 32/160, overflow 64/64"
-  expect ids_in_order(loaded) == ids_in_order(map)
+  expect keys_in_order(loaded) == keys_in_order(map)
   for id in 10..160 {
     handle = try map.handle_of(clash(id))
     tiny_ref = try map.tiny_ref_of(clash(id))

@@ -1,5 +1,5 @@
 import iceberg { Entry, Handle, NoRoom, Table }
-import ./keys { Clash, clash, table_of_clashes }
+import ./helpers { Clash, clash, table_of_clashes }
 
 test "a value is found by its key and by its handle, until it's removed" {
   var depths = Table<Text, Int>.new(10, seed: 1)

@@ -1,5 +1,5 @@
 import iceberg { TinyRef }
-import ./keys { clash, table_of_clashes }
+import ./helpers { clash, table_of_clashes }
 
 test "of all 256 bytes, just a key's own reference finds it" {
   map = table_of_clashes(160)

@@ -2,7 +2,7 @@
 // saved.
 import bytes { Anywhere, Bytes }
 import iceberg { Hashed, Hasher, Table }
-import ./saving { reloaded }
+import ./helpers { reloaded }
 
 data PriceV1 { dollars: u32 }
 PriceV1 is Bytes { is_saved = true }

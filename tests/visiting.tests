@@ -1,5 +1,5 @@
 import iceberg { Table }
-import ./keys { clash, table_of_clashes }
+import ./helpers { Enough, clash, keys_in_order, table_of_clashes }
 
 test "each visits every level's entries once" {
   map = table_of_clashes(160)
@@ -11,8 +11,6 @@ test "each visits every level's entries once" {
 
   expect ids.sorted() == List.filled_by(160, id => id)
 }
-
-data Enough {}
 
 test "each stops at its closure's first failure" {
   var visits = 0
@@ -55,8 +53,8 @@ test "each and retain come to every entry once, in the same order, however full 
   var map = Table<Int, ()>.new(each(0, 160, 161, 1000), seed: 1)
   for size in 0..=map.capacity {
     if size > 0 { map.put(size - 1, ()) }
-    var visited = List<Int>(), asked = List<Int>(), thinned = copy map
-    map.each((_, key, _) => visited.push(key))
+    visited = keys_in_order(map)
+    var asked = List<Int>(), thinned = copy map
     thinned.retain((key, _) => {
       asked.push(key)
       key % 2 == 0
