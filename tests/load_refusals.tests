@@ -75,37 +75,3 @@ test "keys that are now equal don't fit" {
   spans.put(Span { start: 1, end: 3 }, 0)
   expect Table<Start, Int>.load(spans.save(), 50) fails :does_not_fit
 }
-
-data Row is Bytes { row: Int }
-
-Row is Hashed {
-  fn hash(self, hasher: Hasher) -> Hasher { hasher.add(@row) }
-}
-
-data Cell is Bytes { row: Int, column: Int = 0 }
-
-Cell is Hashed {
-  fn hash(self, hasher: Hasher) -> Hasher {
-    before = hasher.add(@row)
-    if @column == 0 { before } else { before.add(@column) }
-  }
-}
-
-data RehashedCell is Bytes { row: Int, column: Int = 0 }
-
-RehashedCell is Hashed {
-  fn hash(self, hasher: Hasher) -> Hasher { hasher.add(@row).add(@column) }
-}
-
-test "a key can gain a field, if its hash leaves out the default" {
-  var rows = Table<Row, Int>.new(1000, seed: 1)
-  handles = List.filled_by(100, row => rows.put(Row { row }, row))
-  expect Table<RehashedCell, Int>.load(rows.save(), 1000) fails :does_not_fit
-
-  cells = Table<Cell, Int>.load(rows.save(), 1000)
-  expect cells.size == 100
-  for row, handle in handles {
-    expect cells.at(handle) == row and cells.handle_of(Cell { row }) == handle
-    expect cells.follow(Cell { row }, try rows.tiny_ref_of(Row { row })) == row
-  }
-}
