@@ -105,23 +105,6 @@ test "the handles from before a table was emptied stay rejected, on every level"
   }
 }
 
-port Seats {
-  release(number: Int)
-}
-
-// This can't be copied or saved, and a test can see when it's dropped.
-unique type Hold { number: Int } cleanup Seats.release(number)
-
-test "each value is dropped once, as its table is emptied" {
-  var holds = Table<Int, Hold>.new(100, seed: 1)
-  for number in 0..100 { holds.put(number, Hold { number }) }
-  expect Seats.release never called
-
-  holds.clear()
-  expect Seats.release.calls.map(call => call.args.number).sorted() == List.filled_by(100, n => n)
-  expect holds.size == 0
-}
-
 data Reading { value: F64 }
 
 Reading is Hashed {

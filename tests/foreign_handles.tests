@@ -1,6 +1,6 @@
 // A table rejects the handles of any table that was made with another seed, capacity or packing.
 import iceberg { Handle, Packing, Table }
-import ./helpers { Shape, list_visit }
+import ./helpers { Shape, filled, list_visit }
 
 test "Ann's handle in staff doesn't find Bo in guests" {
   var staff = Table<Text, Int>.new(50, seed: 1), guests = Table<Text, Int>.new(50, seed: 6)
@@ -11,19 +11,6 @@ test "Ann's handle in staff doesn't find Bo in guests" {
   expect guests.remove_at(ann) is none
   expect guests.size == 1 and guests.get("Bo") == 29
   expect staff.at(ann) == 51
-}
-
-// A table that's filled with consecutive keys.
-fn filled(
-  capacity: Size,
-  seed: u64,
-  packing: Packing,
-  keys: Size,
-  first_key: Int = 0,
-) -> Table<Int, Int> {
-  var map = Table<Int, Int>.new(capacity, seed, packing)
-  for key in first_key..first_key + keys { map.put(key, key) }
-  map
 }
 
 fn count_accepted(map: Table<Int, Int>, from: Table<Int, Int>) -> Int {

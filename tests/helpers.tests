@@ -7,6 +7,19 @@ import iceberg { Handle, Hashed, Hasher, Packing, Table }
 // What a drawn table is made from. The test chooses a ranged type for its capacity.
 pub data Shape<Capacity> { capacity: Capacity, seed: u64, packing: Packing }
 
+// A table that's filled with consecutive keys.
+pub fn filled(
+  capacity: Size,
+  seed: u64,
+  packing: Packing,
+  keys: Size,
+  first_key: Int = 0,
+) -> Table<Int, Int> {
+  var map = Table<Int, Int>.new(capacity, seed, packing)
+  for key in first_key..first_key + keys { map.put(key, key) }
+  map
+}
+
 // All the keys of one family have the same hash, and so the same buckets and the same tag.
 pub data Clash is Bytes { family: Int, id: Int }
 

@@ -52,6 +52,23 @@ test "a full cache has room again after it drops the first quarter of its entrie
   expect cache.size == 10_000
 }
 
+// Gathers the first ten keys of each batch of 500. The batches' table has seed 1.
+fn gather_first_keys(edit gathered: Table<Int, ()>) {
+  var batch = Table<Int, ()>.new(10_000, seed: 1)
+  for start in 0..500_000 by 500 {
+    for key in start..start + 500 { batch.put(key, ()) }
+    for key in list_visit(batch, (_, key) => key, limit: 10) { gathered.put(key, ()) }
+    batch.clear()
+  }
+}
+
+test "the first keys of a table crowd one that has its seed and capacity, and not another" {
+  var alike = Table<Int, ()>.new(10_000, seed: 1), other = Table<Int, ()>.new(10_000, seed: 2)
+  expect gather_first_keys(edit alike) fails :crowded
+  expect gather_first_keys(edit other) succeeds
+  expect alike.size == 3588 and other.size == 10_000
+}
+
 // Which call a cache uses to choose the entries that it removes.
 type Eviction = by_each | by_retain
 
@@ -109,14 +126,8 @@ fn sweep(capacity: Size, seed: u64, eviction: Eviction, parts: Int, step: Int, r
 }
 
 test "a full cache can evict each twentieth of its entries in turn" {
-  expect sweep(
-    10_000,
-    seed: 1,
-    eviction: each(Eviction.all),
-    parts: 20,
-    step: 1,
-    rounds: 2000,
-  ) succeeds
+  eviction = each(Eviction.all)
+  expect sweep(10_000, seed: 1, eviction: eviction, parts: 20, step: 1, rounds: 2000) succeeds
 }
 
 test "a full cache can evict every second part of its entries in turn" {
@@ -173,14 +184,7 @@ test "no entry stays for ever in a cache that always evicts the same part of its
 test "the smallest caches can evict by their order too" {
   capacity = each(1, 160, 161, 240, 480, 960)
   (parts, step) = each((20, 1), (32, 2), (48, 3), (100, 99))
-  expect sweep(
-    capacity,
-    seed: 1,
-    eviction: :by_retain,
-    parts: parts,
-    step: step,
-    rounds: 1000,
-  ) succeeds
+  expect sweep(capacity, 1, :by_retain, parts, step, rounds: 1000) succeeds
 }
 
 test "a full cache can go on evicting a few entries near the start of a visit that it stops" {

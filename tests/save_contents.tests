@@ -35,6 +35,15 @@ test "a value may be empty, optional, a Map or a one-byte reference" {
   expect reloaded(optional).get(1) is some(none) and reloaded(optional).get(2) is some(some(20))
 }
 
+data Guest { age: Int, visits: Int = 0 }
+Guest is Bytes { skip visits }
+
+test "a field that's skipped loads as its default" {
+  var guests = Table<Text, Guest>.new(50, seed: 1)
+  bo = guests.put("Bo", Guest { age: 29, visits: 4 })
+  expect reloaded(guests).at(bo) == Guest { age: 29, visits: 0 }
+}
+
 data Reading is Bytes { value: F64, source: TinyRef }
 
 Reading is Hashed {

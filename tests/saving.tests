@@ -28,6 +28,15 @@ test "a removed entry's handle stays rejected, and both tables give the same new
   expect loaded.at(stale) is none and staff.at(stale) is none
 }
 
+test "a save from before a removal has the entry, and its handle finds it there" {
+  var staff = Table<Text, Int>.new(50, seed: 1)
+  ann = staff.put("Ann", 51)
+  saved = staff.save()
+  staff.remove("Ann")
+  staff.put("Ann", 23)
+  expect staff.at(ann) is none and Table<Text, Int>.load(saved, 50).at(ann) == 51
+}
+
 test "a table of capacity 0 loads with a limit of 0, and is full" {
   var loaded = reloaded(Table<Text, Int>.new(0, seed: 1))
   expect loaded.put("Ann", 51) fails :full

@@ -1,4 +1,4 @@
-import iceberg { TinyRef }
+import iceberg { Table, TinyRef }
 import ./helpers { clash, table_of_clashes }
 
 test "of all 256 bytes, just a key's own reference finds it" {
@@ -22,6 +22,15 @@ test "a removed key's reference doesn't find the key that takes its slot" {
 
   map.put(clash(500), 500)
   expect map.tiny_ref_of(clash(500)) == stale and map.follow(key, stale) is none
+}
+
+test "a stale reference finds its key's next entry in that slot, and a stale handle doesn't" {
+  var staff = Table<Text, Int>.new(50, seed: 1)
+  handle = staff.put("Ann", 51)
+  tiny_ref = try staff.tiny_ref_of("Ann")
+  staff.remove("Ann")
+  staff.put("Ann", 23)
+  expect staff.follow("Ann", tiny_ref) == 23 and staff.at(handle) is none
 }
 
 test "a key has the same reference just after it's put as it has later" {

@@ -59,6 +59,13 @@ test "what an unmarked value saved counts as its first version, once it's marked
   expect loaded.get("tea")?.cents == 30_000
 }
 
+type Usd = Decimal(2)
+
+test "a save doesn't record its types, so an Int of 3 loads as a Decimal of 0.03" {
+  prices = Table<Text, Usd>.load(saved_tea(3), 50)
+  expect "{try prices.get("tea")}" == "0.03"
+}
+
 // ## Keys
 
 data OldSeat { number: u32 }

@@ -1,5 +1,5 @@
 import iceberg { Table }
-import ./helpers { Enough, clash, keys_in_order, table_of_clashes }
+import ./helpers { Enough, clash, filled, keys_in_order, reloaded, table_of_clashes }
 
 test "each visits every level's entries once" {
   map = table_of_clashes(160)
@@ -62,4 +62,25 @@ test "each and retain come to every entry once, in the same order, however full 
 
     expect asked == visited and visited.sorted() == List.filled_by(size, key => key)
   }
+}
+
+fn first_visited(capacity: Size, keys: Size) -> List<Int> {
+  keys_in_order(filled(capacity, seed: 1, packing: :turnover, keys: keys))[..5]
+}
+
+// These are on both sides of the size, and of the capacity, at which a walk stops being straight.
+test first_visited {
+  1000, 62   => [37, 18, 34, 52, 28]
+  1000, 63   => [21, 20, 53, 14, 57]
+  1000, 1000 => [586, 24, 3, 755, 589]
+  160, 160   => [14, 35, 4, 49, 106]
+  161, 160   => [76, 1, 20, 5, 33]
+}
+
+test "the order stays as it was while no key comes or goes, even through a save" {
+  var map = filled(1000, seed: 1, packing: :turnover, keys: 1000)
+  before = keys_in_order(map)
+  for key in 0..1000 { map.put(key, key + 1) }
+  map.remove(1000)
+  expect keys_in_order(map) == before and keys_in_order(reloaded(map)) == before
 }
