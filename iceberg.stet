@@ -19,7 +19,7 @@ import ./parts/tags { Tag }
 import ./parts/tiny_refs
 import ./parts/walk { Order, Walk }
 
-part parts/round_trip
+part parts/saving
 
 pub trait Hashed = hashing.Hashed
 pub type Hasher = hashing.Hasher
@@ -403,158 +403,6 @@ pub fn Table.clear(edit self) {
   }
 }
 
-// Returns the bytes that `load` reads. They give away the seed. It fails if a key or a value is
-// nested too deeply to be read back.
-pub fn Table.save<K: Hashed + Equal + Owned + Bytes<Anywhere>, V: Owned + Bytes<Anywhere>>(
-  self,
-) -> List<u8> fails TooDeep {
-  claim never panics
-  claim terminates
-  claim if body.is_readable(@slots) { succeeds and @is_saved_as(result) }
-
-  settings = Settings { seed: @seed, packing: @packing, counter: @slots.counter }
-  envelope.wrap(@capacity, body.write(settings, @slots))
-}
-
-// Returns a copy of the table that was saved, with every entry in its old slot. A few bytes can ask
-// for all the slots that `max_capacity` allows, so pass no more than you have memory for. An old
-// save is sure to load only if its keys still hash as they did, and its records are sure to be
-// upgraded only if the key's or value's own type says `is_saved = true`.
-pub fn Table.load<K: Hashed + Equal + Owned + Bytes<Anywhere>, V: Owned + Bytes<Anywhere>>(
-  saved: [u8],
-  max_capacity: Size,
-) -> Table<K, V> fails LoadRefusal {
-  // Whatever the bytes, what's returned also keeps the claims on its type.
-  claim never panics
-  claim terminates
-  claim (fails :damaged) == not envelope.is_whole(saved)
-  claim (fails :too_large)
-    == (envelope.is_whole(saved) and envelope.capacity_in(saved) > max_capacity)
-  claim before Table.new(capacity, _, _) { capacity <= max_capacity }
-  claim if succeeds { result.capacity <= max_capacity }
-
-  // A real save gives the table that it came from.
-  claim every original: Table<K, V> {
-    if original.is_saved_as(saved) and original.capacity <= max_capacity {
-      succeeds and result.is_same_as(original)
-    }
-  }
-
-  contents = envelope.open(saved, max_capacity)
-  var at = 0
-  settings = body.read_next<Settings>(contents.body, edit at) else fail :does_not_fit
-  var map = Table<K, V>.new(contents.capacity, settings.seed, settings.packing)
-  map.slots.restore_counter(settings.counter)
-  spec var end = 0
-  while at < contents.body.size {
-    invariant every original: Table<K, V> {
-      if original.is_saved_as(saved) {
-        map.is_restored_before(end, original)
-          and body.has_left(contents.body, at, original.slots, end)
-      }
-    }
-
-    prove every original: Table<K, V> {
-      if original.is_saved_as(saved) {
-        next = body.next_used(original.slots, end)
-        map.is_restored_before(next, original)
-          and body.has_left(contents.body, at, original.slots, next)
-          and 0 <= next < original.slots.count()
-          and original.slots.was_used(next)
-      }
-    } by {
-      body.skip_unused(contents.body, at, original.slots, end)
-    }
-
-    // Each pass has to move on, or forged bytes could keep this going for ever.
-    start = at
-    saved_slot = body.read_slot<K, V>(contents.body, edit at) else fail :does_not_fit
-    spec end = saved_slot.slot + 1
-    if at <= start or not map.restore(saved_slot) { fail :does_not_fit }
-  }
-
-  prove every original: Table<K, V> {
-    if original.is_saved_as(saved) { map.is_same_as(original) }
-  } by {
-    body.skip_unused(contents.body, at, original.slots, end)
-    all_restored(map, original)
-  }
-
-  map
-}
-
-// Makes a slot what a save says that it was, or returns false if that would break a rule.
-fn Table.restore(edit self, take saved: SavedSlot<K, V>) -> Bool {
-  claim every original: Table<K, V> {
-    if (old self).is_restored_before(old saved.slot, original)
-        and original.slots.is_in_state(old saved.slot, old saved.serial, old saved.entry) {
-      result and @is_restored_before(old saved.slot + 1, original)
-    }
-  }
-
-  prove every original: Table<K, V> {
-    if @is_restored_before(saved.slot, original)
-        and original.slots.is_in_state(saved.slot, saved.serial, saved.entry) {
-      @tags[saved.slot] == tags.vacant
-        and @slots.has_reached(saved.serial)
-        and if saved.entry is some(kept) { @can_hold(saved.slot, kept.key) }
-    }
-  } by {
-    next_slot_fits(self, original, saved.slot)
-  }
-
-  SavedSlot { slot, serial, entry } = take saved
-  if @tags.get(slot) != tags.vacant or not @slots.has_reached(serial) { return false }
-  match take entry {
-    some(kept) => return @restore_entry(slot, serial, kept)
-    none => @restore_empty(slot, serial)
-  }
-
-  true
-}
-
-fn Table.restore_entry(edit self, slot: Int, serial: u64, take entry: Entry<K, V>) -> Bool {
-  require 0 <= slot < @tags.size, @tags[slot] == tags.vacant, @slots.has_reached(serial)
-  claim if (old self).can_hold(slot, old entry.key) { result }
-  claim if result {
-    @slots.is_in_state(slot, serial, some(old entry)) and @slots.keeps_others(slot, old @slots)
-  }
-
-  hash = hashing.hash_of(entry.key, @hasher)
-  if @size == @capacity or not @layout.route(hash).has(slot) { return false }
-  if @search(entry.key, hash) is not none { return false }
-
-  @tags[slot] = tags.tag_of(hash)
-  proof tags.sum_after_write(old @tags, @tags, slot)
-  @slot_sum = @slot_sum +% u32.wrap(slot)
-  @size += 1
-  @occupancy.of(@layout.level_of(slot)).used += 1
-  @slots.restore(slot, serial, entry)
-  prove @slots.has_distinct_keys()
-  true
-}
-
-fn Table.restore_empty(edit self, slot: Int, serial: u64) {
-  require 0 <= slot < @tags.size, @tags[slot] == tags.vacant, @slots.has_reached(serial)
-  claim @slots.is_in_state(slot, serial, none) and @slots.keeps_others(slot, old @slots)
-
-  @slots.restore(slot, serial, none)
-  prove @slots.has_distinct_keys()
-  if @slots.is_worn_out(slot) {
-    @tags[slot] = tags.retired
-    @occupancy.of(@layout.level_of(slot)).slots -= 1
-  }
-
-  proof {
-    tags.sum_after_write(old @tags, @tags, slot)
-    (back, overflow) = (@layout.back_start(), @layout.overflow_start())
-    count_after_write(old @tags, @tags, slot, back, overflow, tag => tag > tags.retired)
-    count_after_write(old @tags, @tags, slot, back, overflow, tag => tag != tags.retired)
-    count_after_write(old @tags, @tags, slot, overflow, @tags.size, tag => tag > tags.retired)
-    count_after_write(old @tags, @tags, slot, overflow, @tags.size, tag => tag != tags.retired)
-  }
-}
-
 inline fn Table.slot_of(self, key: K) -> Int? { @search(key, hashing.hash_of(key, @hasher)) }
 
 inline fn Table.search(self, key: K, hash: u64) -> Int? {
@@ -667,27 +515,6 @@ pub spec fn Table.keeps_key(self, key: K, before: Table<K, V>) -> Bool {
   @keeps_routes(before) and @slots.keeps_key(key, before.slots)
 }
 
-// These are the bytes that `save` returns, and the keys and values in them read back exactly.
-pub spec fn Table.is_saved_as<K: Hashed + Equal + Owned + Bytes<Anywhere>, V: Owned + Bytes<Anywhere>>(
-  self,
-  saved: [u8],
-) -> Bool {
-  opaque
-  settings = Settings { seed: @seed, packing: @packing, counter: @slots.counter }
-  inside = envelope.body_in(saved)
-  envelope.holds(saved, @capacity, inside) and body.spells(inside, settings, @slots)
-}
-
-// The tables differ at most in which slot `tiny_ref_of` tries first.
-pub spec fn Table.is_same_as(self, other: Table<K, V>) -> Bool {
-  (@capacity, @size, @occupancy) == (other.capacity, other.size, other.occupancy)
-    and (@seed, @packing) == (other.seed, other.packing)
-    and @keeps_routes(other)
-    and @tags == other.tags
-    and @slot_sum == other.slot_sum
-    and identical(@slots, other.slots)
-}
-
 // The last three are what `Table.new` makes of the first three.
 spec fn come_from(
   capacity: Size,
@@ -701,13 +528,6 @@ spec fn come_from(
   buckets == Layout(capacity, packing)
     and hasher == hashing.seeded(seed).add(buckets.slot_count())
     and mark == hashing.hash_of((capacity, Int(packing)), hashing.seeded(seed))
-}
-
-// The key is new, there's capacity for it, and this is one of its slots.
-spec fn Table.can_hold(self, slot: Int, key: K) -> Bool {
-  @size < @capacity
-    and @route_of(key).has(slot)
-    and every other in 0..@slots.count() { not @slots.holds(other, key) }
 }
 
 // Each slot's tag is right, each entry is on its key's route, no key is in two slots, and the
