@@ -161,8 +161,8 @@ pub inline fn Table.put(edit self, take key: K, take value: V) -> ignorable Hand
   prove @slots.entry(slot) is none and not @slots.is_worn_out(slot) and not @has(key)
   prove 0 <= @occupancy.of(@layout.level_of(slot)).used <= @size
   proof {
-    room_is_in_tags(self, route.first_back)
-    room_is_in_tags(self, route.second_back)
+    @room_is_in_tags(route.first_back)
+    @room_is_in_tags(route.second_back)
   }
 
   @tags[slot] = tags.tag_of(hash)
@@ -226,7 +226,7 @@ pub fn Table.handle_by(self, stand_in: any Hashed, is_key: pure fn(K) -> Bool) -
       hashing.hash_of(entry.key, @hasher) != hash
     }
   } by {
-    search_reaches(self, slot, hash)
+    @search_reaches(slot, hash)
   }
 
   @slots.handle(try found)
@@ -422,7 +422,7 @@ inline fn Table.search(self, key: K, hash: u64) -> Int? {
       @is_searched(slot, hash)
     }
   } by {
-    search_reaches(self, slot, hash)
+    @search_reaches(slot, hash)
   }
 
   @prefetch_home(hash)

@@ -10,6 +10,9 @@ import ./depth { has_own_reader }
 import ./layout { Packing }
 import ./slots { Entry, Slots }
 
+// What a save asks of a key or a value.
+trait Savable = Bytes<Anywhere>
+
 pub data Settings is Bytes { seed: u64, packing: Packing, counter: u32 }
 
 // A slot as a save describes it. Nothing has checked that a table could have it.
@@ -17,7 +20,7 @@ pub data SavedSlot<K, V> { slot: Int, serial: u64, entry: Entry<K, V>? }
 
 type SlotHead = (Int, u64, Bool)
 
-pub fn write<K: Owned + Bytes<Anywhere>, V: Owned + Bytes<Anywhere>>(
+pub fn write<K: Owned + Savable, V: Owned + Savable>(
   settings: Settings,
   row: Slots<K, V>,
 ) -> List<u8> fails TooDeep {
@@ -35,7 +38,7 @@ pub fn write<K: Owned + Bytes<Anywhere>, V: Owned + Bytes<Anywhere>>(
   out
 }
 
-fn write_slot<K: Owned + Bytes<Anywhere>, V: Owned + Bytes<Anywhere>>(
+fn write_slot<K: Owned + Savable, V: Owned + Savable>(
   row: Slots<K, V>,
   slot: Int,
   edit out: List<u8>,
@@ -53,7 +56,7 @@ fn write_slot<K: Owned + Bytes<Anywhere>, V: Owned + Bytes<Anywhere>>(
 }
 
 // Writes a key or a value. If only its reader can tell whether it's too deep, it's read back.
-fn write_next<T: Owned + Bytes<Anywhere>>(value: T, edit out: List<u8>) fails TooDeep {
+fn write_next<T: Owned + Savable>(value: T, edit out: List<u8>) fails TooDeep {
   claim if is_exact<T>() and bytes.fits(value) {
     succeeds and out == old out + bytes.written(value)
   }
@@ -64,7 +67,7 @@ fn write_next<T: Owned + Bytes<Anywhere>>(value: T, edit out: List<u8>) fails To
 }
 
 // Reads the value that starts at `at`, and moves past it.
-pub fn read_next<T: Owned + Bytes<Anywhere>>(body: [u8], edit at: Int) -> T? {
+pub fn read_next<T: Owned + Savable>(body: [u8], edit at: Int) -> T? {
   claim every value: T {
     if is_exact<T>()
         and bytes.fits(value)
@@ -78,7 +81,7 @@ pub fn read_next<T: Owned + Bytes<Anywhere>>(body: [u8], edit at: Int) -> T? {
 }
 
 // Returns none if the next bytes aren't a slot with these types.
-pub fn read_slot<K: Owned + Bytes<Anywhere>, V: Owned + Bytes<Anywhere>>(
+pub fn read_slot<K: Owned + Savable, V: Owned + Savable>(
   body: [u8],
   edit at: Int,
 ) -> SavedSlot<K, V>? {
@@ -103,7 +106,7 @@ pub fn read_slot<K: Owned + Bytes<Anywhere>, V: Owned + Bytes<Anywhere>>(
 
 // Every value of the type reads back as just what was written. That's false if its line skips a
 // field, for instance.
-spec fn is_exact<T: Owned + Bytes<Anywhere>>() -> Bool {
+spec fn is_exact<T: Owned + Savable>() -> Bool {
   bytes.is_lossless<T>() and every value: T {
     every got: T {
       if bytes.is_copy(some(got), value) { identical(got, value) }
@@ -112,7 +115,7 @@ spec fn is_exact<T: Owned + Bytes<Anywhere>>() -> Bool {
 }
 
 // This is the body that `write` returns, and it reads back exactly.
-pub spec fn spells<K: Owned + Bytes<Anywhere>, V: Owned + Bytes<Anywhere>>(
+pub spec fn spells<K: Owned + Savable, V: Owned + Savable>(
   body: [u8],
   settings: Settings,
   row: Slots<K, V>,
@@ -121,7 +124,7 @@ pub spec fn spells<K: Owned + Bytes<Anywhere>, V: Owned + Bytes<Anywhere>>(
 }
 
 // What's left of the body after `at` is the row's slots from `start` on.
-pub spec fn has_left<K: Owned + Bytes<Anywhere>, V: Owned + Bytes<Anywhere>>(
+pub spec fn has_left<K: Owned + Savable, V: Owned + Savable>(
   body: [u8],
   at: Int,
   row: Slots<K, V>,
@@ -135,23 +138,18 @@ pub spec fn has_left<K: Owned + Bytes<Anywhere>, V: Owned + Bytes<Anywhere>>(
 }
 
 // Each key and value in the row reads back exactly.
-pub spec fn is_readable<K: Owned + Bytes<Anywhere>, V: Owned + Bytes<Anywhere>>(
-  row: Slots<K, V>,
-) -> Bool {
+pub spec fn is_readable<K: Owned + Savable, V: Owned + Savable>(row: Slots<K, V>) -> Bool {
   is_exact<K>() and is_exact<V>() and every slot in 0..row.count() { fits(row, slot) }
 }
 
 // The slot has no key or value that's nested too deeply to be read.
-spec fn fits<K: Owned + Bytes<Anywhere>, V: Owned + Bytes<Anywhere>>(
-  row: Slots<K, V>,
-  slot: Int,
-) -> Bool {
+spec fn fits<K: Owned + Savable, V: Owned + Savable>(row: Slots<K, V>, slot: Int) -> Bool {
   if not (0 <= slot < row.count()) { return true }
   entry = row.entry(slot) else return true
   bytes.fits(entry.key) and bytes.fits(entry.value)
 }
 
-spec fn bytes_from<K: Owned + Bytes<Anywhere>, V: Owned + Bytes<Anywhere>>(
+spec fn bytes_from<K: Owned + Savable, V: Owned + Savable>(
   row: Slots<K, V>,
   start: Int,
 ) -> List<u8> {
@@ -159,7 +157,7 @@ spec fn bytes_from<K: Owned + Bytes<Anywhere>, V: Owned + Bytes<Anywhere>>(
   slot_bytes(row, start) + bytes_from(row, start + 1)
 }
 
-spec fn slot_bytes<K: Owned + Bytes<Anywhere>, V: Owned + Bytes<Anywhere>>(
+spec fn slot_bytes<K: Owned + Savable, V: Owned + Savable>(
   row: Slots<K, V>,
   slot: Int,
 ) -> List<u8> {
@@ -185,7 +183,7 @@ pub spec fn next_used<K: Owned, V: Owned>(row: Slots<K, V>, start: Int) -> Int {
 }
 
 // Slots that were never used take no bytes, and the others take some.
-pub proof fn skip_unused<K: Owned + Bytes<Anywhere>, V: Owned + Bytes<Anywhere>>(
+pub proof fn skip_unused<K: Owned + Savable, V: Owned + Savable>(
   body: [u8],
   at: Int,
   row: Slots<K, V>,

@@ -104,14 +104,10 @@ spec fn Table.is_searched(self, slot: Int, hash: u64) -> Bool {
     and (@uses_overflow() or not @layout.route(hash).has_in_overflow(slot))
 }
 
-proof fn search_reaches<K: Hashed + Equal + Owned, V: Owned>(
-  map: Table<K, V>,
-  slot: Int,
-  hash: u64,
-) {
-  require 0 <= slot < map.slots.count()
-  claim if map.slots.entry(slot) is some(entry) and hashing.hash_of(entry.key, map.hasher) == hash {
-    map.is_searched(slot, hash)
+proof fn Table.search_reaches(self, slot: Int, hash: u64) {
+  require 0 <= slot < @slots.count()
+  claim if @slots.entry(slot) is some(entry) and hashing.hash_of(entry.key, @hasher) == hash {
+    @is_searched(slot, hash)
   }
 }
 
@@ -162,15 +158,15 @@ pub proof fn figures_are_true<K: Hashed + Equal + Owned, V: Owned>(map: Table<K,
   )
 }
 
-proof fn room_is_in_tags<K: Hashed + Equal + Owned, V: Owned>(map: Table<K, V>, start: Int) {
-  require 0 <= start and start + layout.back_size <= map.tags.size
-  claim map.room_in(start) == tags.room_in(map.tags, start)
+proof fn Table.room_is_in_tags(self, start: Int) {
+  require 0 <= start and start + layout.back_size <= @tags.size
+  claim @room_in(start) == tags.room_in(@tags, start)
 
   count_by_position(
-    map.tags,
+    @tags,
     start,
     start + layout.back_size,
     tag => tag == tags.vacant,
-    slot => start <= slot < start + layout.back_size and map.is_free(slot),
+    slot => start <= slot < start + layout.back_size and @is_free(slot),
   )
 }

@@ -8,9 +8,7 @@ part of iceberg
 
 // Returns the bytes that `load` reads. They give away the seed. It fails if a key or a value is
 // nested too deeply to be read back.
-pub fn Table.save<K: Hashed + Equal + Owned + Bytes<Anywhere>, V: Owned + Bytes<Anywhere>>(
-  self,
-) -> List<u8> fails TooDeep {
+pub fn Table.save<K: Bytes<Anywhere>, V: Bytes<Anywhere>>(self) -> List<u8> fails TooDeep {
   claim never panics
   claim terminates
   claim if body.is_readable(@slots) { succeeds and @is_saved_as(result) }
@@ -23,7 +21,7 @@ pub fn Table.save<K: Hashed + Equal + Owned + Bytes<Anywhere>, V: Owned + Bytes<
 // for all the slots that `max_capacity` allows, so pass no more than you have memory for. An old
 // save is sure to load only if its keys still hash as they did, and its records are sure to be
 // upgraded only if the key's or value's own type says `is_saved = true`.
-pub fn Table.load<K: Hashed + Equal + Owned + Bytes<Anywhere>, V: Owned + Bytes<Anywhere>>(
+pub fn Table.load<K: Bytes<Anywhere>, V: Bytes<Anywhere>>(
   saved: [u8],
   max_capacity: Size,
 ) -> Table<K, V> fails LoadRefusal {
@@ -80,7 +78,7 @@ pub fn Table.load<K: Hashed + Equal + Owned + Bytes<Anywhere>, V: Owned + Bytes<
     if original.is_saved_as(saved) { map.is_same_as(original) }
   } by {
     body.skip_unused(contents.body, at, original.slots, end)
-    all_restored(map, original)
+    map.all_restored(original)
   }
 
   map
@@ -103,7 +101,7 @@ fn Table.restore(edit self, take saved: SavedSlot<K, V>) -> Bool {
         and if saved.entry is some(kept) { @can_hold(saved.slot, kept.key) }
     }
   } by {
-    next_slot_fits(self, original, saved.slot)
+    @next_slot_fits(original, saved.slot)
   }
 
   SavedSlot { slot, serial, entry } = take saved
@@ -164,10 +162,7 @@ fn Table.restore_empty(edit self, slot: Int, serial: u64) {
 // others.
 
 // These are the bytes that `save` returns, and the keys and values in them read back exactly.
-pub spec fn Table.is_saved_as<K: Hashed + Equal + Owned + Bytes<Anywhere>, V: Owned + Bytes<Anywhere>>(
-  self,
-  saved: [u8],
-) -> Bool {
+pub spec fn Table.is_saved_as<K: Bytes<Anywhere>, V: Bytes<Anywhere>>(self, saved: [u8]) -> Bool {
   opaque
   settings = Settings { seed: @seed, packing: @packing, counter: @slots.counter }
   inside = envelope.body_in(saved)
@@ -201,38 +196,31 @@ spec fn Table.is_restored_before(self, end: Int, original: Table<K, V>) -> Bool 
 }
 
 // The original's next slot can't break a rule, so `restore` accepts it.
-proof fn next_slot_fits<K: Hashed + Equal + Owned, V: Owned>(
-  map: Table<K, V>,
-  original: Table<K, V>,
-  slot: Int,
-) {
-  require map.is_restored_before(slot, original), 0 <= slot < map.tags.size
-  claim map.tags[slot] == tags.vacant and map.slots.has_reached(original.slots.serial(slot))
-  claim if original.slots.entry(slot) is some(entry) { map.can_hold(slot, entry.key) }
+proof fn Table.next_slot_fits(self, original: Table<K, V>, slot: Int) {
+  require @is_restored_before(slot, original), 0 <= slot < @tags.size
+  claim @tags[slot] == tags.vacant and @slots.has_reached(original.slots.serial(slot))
+  claim if original.slots.entry(slot) is some(entry) { @can_hold(slot, entry.key) }
 
   if original.slots.entry(slot) is some(entry) {
-    figures_are_true(map, :front)
+    figures_are_true(self, :front)
     figures_are_true(original, :front)
     count_of_fewer(
-      map.slots.count(),
+      @slots.count(),
       slot,
-      other => map.has_entry_in(other),
+      other => @has_entry_in(other),
       other => original.has_entry_in(other),
     )
-    prove map.size < original.size
+    prove @size < original.size
     prove original.is_valid_slot(slot)
-    prove map.route_of(entry.key).has(slot)
+    prove @route_of(entry.key).has(slot)
   }
 }
 
 // The tags and the figures follow from the slots.
-proof fn all_restored<K: Hashed + Equal + Owned, V: Owned>(
-  map: Table<K, V>,
-  original: Table<K, V>,
-) {
-  require map.is_restored_before(map.slots.count(), original)
-  claim map.is_same_as(original)
+proof fn Table.all_restored(self, original: Table<K, V>) {
+  require @is_restored_before(@slots.count(), original)
+  claim @is_same_as(original)
 
-  slots.all_restored(map.slots, original.slots)
-  prove every slot in 0..map.tags.size { map.tags[slot] == original.tags[slot] }
+  slots.all_restored(@slots, original.slots)
+  prove every slot in 0..@tags.size { @tags[slot] == original.tags[slot] }
 }
