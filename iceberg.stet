@@ -400,7 +400,7 @@ pub fn Table.clear(edit self) {
       @slots.has_serials_left(other) == (old @slots).has_serials_left(other)
     }
 
-    if @tags[slot] > tags.retired { _ = @vacate(slot) }
+    if tags.has_key(@tags[slot]) { _ = @vacate(slot) }
   }
 }
 
@@ -444,7 +444,7 @@ fn Table.order(self) -> Order {
     // An empty slot won't do, since evicting from there would empty the emptiest buckets first.
     for attempt in 0..@tags.size {
       start = hashing.hash_of((@slot_sum, attempt), @hasher) % u64(@tags.size)
-      if @tags[Int(start)] > tags.retired { return Order { start, is_straight: false } }
+      if tags.has_key(@tags[Int(start)]) { return Order { start, is_straight: false } }
     }
   }
 
@@ -467,7 +467,7 @@ inline fn Table.vacate(edit self, slot: Int) -> Entry<K, V> {
   claim every key: K { (old @slots).holds(slot, key) or @keeps_key(key, old self) }
 
   // The entry is counted in its level's figures, so none of them can go below zero.
-  prove @tags[slot] > tags.retired
+  prove tags.has_key(@tags[slot])
   prove @occupancy.front.used >= 0 and @occupancy.back.used >= 0 and @occupancy.overflow.used >= 0
   prove @occupancy.of(@layout.level_of(slot)).slots >= 0
   prove @occupancy.of(@layout.level_of(slot)).used > 0
@@ -487,9 +487,9 @@ inline fn Table.vacate(edit self, slot: Int) -> Entry<K, V> {
   proof {
     tags.sum_after_write(old @tags, @tags, slot)
     (back, overflow) = (@layout.back_start(), @layout.overflow_start())
-    count_after_write(old @tags, @tags, slot, back, overflow, tag => tag > tags.retired)
+    count_after_write(old @tags, @tags, slot, back, overflow, tags.has_key)
     count_after_write(old @tags, @tags, slot, back, overflow, tag => tag != tags.retired)
-    count_after_write(old @tags, @tags, slot, overflow, @tags.size, tag => tag > tags.retired)
+    count_after_write(old @tags, @tags, slot, overflow, @tags.size, tags.has_key)
     count_after_write(old @tags, @tags, slot, overflow, @tags.size, tag => tag != tags.retired)
   }
 

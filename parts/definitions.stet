@@ -26,7 +26,7 @@ spec fn Table.is_valid_slot(self, slot: Int) -> Bool {
 }
 
 spec fn matches_tags(figures: LevelOccupancy, level_tags: [Tag]) -> Bool {
-  figures.used == level_tags.count(tag => tag > tags.retired)
+  figures.used == level_tags.count(tags.has_key)
     and figures.slots == level_tags.count(tag => tag != tags.retired)
 }
 
@@ -125,8 +125,7 @@ pub proof fn figures_are_true<K: Hashed + Equal + Owned, V: Owned>(map: Table<K,
     == all.count(slot => map.layout.level_of(slot) == level and map.is_in_service(slot))
 
   prove every slot, tag in map.tags {
-    map.has_entry_in(slot) == (tag > tags.retired)
-      and map.is_in_service(slot) == (tag != tags.retired)
+    map.has_entry_in(slot) == tags.has_key(tag) and map.is_in_service(slot) == (tag != tags.retired)
   }
 
   (start, end) = match level {
@@ -135,18 +134,12 @@ pub proof fn figures_are_true<K: Hashed + Equal + Owned, V: Owned>(map: Table<K,
     :overflow => (map.layout.overflow_start(), map.tags.size)
   }
 
-  count_by_position(
-    map.tags,
-    0,
-    map.tags.size,
-    tag => tag > tags.retired,
-    slot => map.has_entry_in(slot),
-  )
+  count_by_position(map.tags, 0, map.tags.size, tags.has_key, slot => map.has_entry_in(slot))
   count_by_position(
     map.tags,
     start,
     end,
-    tag => tag > tags.retired,
+    tags.has_key,
     slot => map.layout.level_of(slot) == level and map.has_entry_in(slot),
   )
   count_by_position(

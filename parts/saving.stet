@@ -149,9 +149,9 @@ fn Table.restore_empty(edit self, slot: Int, serial: u64) {
   proof {
     tags.sum_after_write(old @tags, @tags, slot)
     (back, overflow) = (@layout.back_start(), @layout.overflow_start())
-    count_after_write(old @tags, @tags, slot, back, overflow, tag => tag > tags.retired)
+    count_after_write(old @tags, @tags, slot, back, overflow, tags.has_key)
     count_after_write(old @tags, @tags, slot, back, overflow, tag => tag != tags.retired)
-    count_after_write(old @tags, @tags, slot, overflow, @tags.size, tag => tag > tags.retired)
+    count_after_write(old @tags, @tags, slot, overflow, @tags.size, tags.has_key)
     count_after_write(old @tags, @tags, slot, overflow, @tags.size, tag => tag != tags.retired)
   }
 }

@@ -13,10 +13,17 @@ pub type Tag = u16
 pub const vacant: Tag = 0
 pub const retired: Tag = 1
 
+// Whether a slot with this tag holds an entry.
+pub inline fn has_key(tag: Tag) -> Bool {
+  claim result == (tag != vacant and tag != retired)
+
+  tag > retired
+}
+
 // A tag takes the hash's low bits, since the high ones choose the front bucket. One bit is always
 // set, so that it's neither vacant nor retired.
 pub fn tag_of(hash: u64) -> Tag {
-  claim result > retired
+  claim has_key(result)
 
   u16.wrap(hash) | 2
 }
@@ -129,7 +136,7 @@ pub inline fn vacancy(tags: [Tag], route: Route, home: Home) -> Int? {
 pub inline fn each_used<E>(tags: [Tag], order: Order, visit: fn(Int) fails E) fails E {
   require tags.size > 0
   claim if succeeds {
-    every slot in 0..tags.size { visit_slot(slot).calls.size == Int(tags[slot] > retired) }
+    every slot in 0..tags.size { visit_slot(slot).calls.size == Int(has_key(tags[slot])) }
   } except [visit]
 
   var walk = Walk(order, tags.size)
@@ -138,7 +145,7 @@ pub inline fn each_used<E>(tags: [Tag], order: Order, visit: fn(Int) fails E) fa
 
     // Each used slot that has been passed was visited once, and no other has been visited.
     invariant every other in 0..tags.size {
-      visit_slot(other).calls.size == Int(not walk.has(other) and tags[other] > retired)
+      visit_slot(other).calls.size == Int(not walk.has(other) and has_key(tags[other]))
     }
 
     var lap = walk.next_lap() else break
@@ -146,11 +153,11 @@ pub inline fn each_used<E>(tags: [Tag], order: Order, visit: fn(Int) fails E) fa
       invariant every other in 0..tags.size { not (walk.has(other) and lap.has(other)) }
       invariant every other in 0..tags.size {
         visit_slot(other).calls.size
-          == Int(not (walk.has(other) or lap.has(other)) and tags[other] > retired)
+          == Int(not (walk.has(other) or lap.has(other)) and has_key(tags[other]))
       }
 
       tags.prefetch(lap.upcoming())
-      if tags[slot] > retired { visit_slot(slot, visit) }
+      if has_key(tags[slot]) { visit_slot(slot, visit) }
     }
   }
 }
@@ -241,7 +248,7 @@ pub spec fn slot_sum(tags: [Tag]) -> u32 {
 }
 
 spec fn share_of_sum(slot: Int, tag: Tag) -> u32 {
-  if tag > retired { u32.wrap(slot) } else { 0 }
+  if has_key(tag) { u32.wrap(slot) } else { 0 }
 }
 
 pub proof fn sum_of_vacant(tags: [Tag]) {
