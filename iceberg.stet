@@ -9,16 +9,17 @@ pub module
 
 import bytes { Anywhere, Bytes }
 import ./parts/body { SavedSlot, Settings }
-import ./parts/counting { count_after_write, count_by_position, count_of_fewer }
+import ./parts/counting { count_by_position, count_of_fewer, differs_by_item }
 import ./parts/envelope
 import ./parts/hashing
 import ./parts/layout { Layout }
 import ./parts/occupancy
-import ./parts/slots { Slots }
+import ./parts/slots { Serial, Slots }
 import ./parts/tags { Tag }
 import ./parts/tiny_refs
 import ./parts/walk { Order, Walk }
 
+part parts/bookkeeping  // Filling, emptying and retiring a slot.
 part parts/definitions  // The terms and the lemmas that the claims use.
 part parts/saving       // `Table.save` and `Table.load`.
 
@@ -158,20 +159,15 @@ pub inline fn Table.put(edit self, take key: K, take value: V) -> ignorable Hand
 
   if @size == @capacity { fail :full }
   slot = tags.vacancy(@tags, @layout.route(hash), layout.home_of(hash)) else fail :crowded
-  prove @slots.entry(slot) is none and not @slots.is_worn_out(slot) and not @has(key)
-  prove 0 <= @occupancy.of(@layout.level_of(slot)).used <= @size
+  prove @is_free(slot) and not @has(key)
   proof {
     @room_is_in_tags(route.first_back)
     @room_is_in_tags(route.second_back)
   }
 
-  @tags[slot] = tags.tag_of(hash)
-  proof tags.sum_after_write(old @tags, @tags, slot)
+  serial = @occupy(slot, hash, Entry { key, value })
   @latest_slot = slot
-  @slot_sum = @slot_sum +% u32.wrap(slot)
-  @size += 1
-  @occupancy.of(@layout.level_of(slot)).used += 1
-  @slots.fill(slot, Entry { key, value })
+  @slots.handle_for(slot, serial)
 }
 
 // Returns the key's value itself, so `if edit table.get(key) is some(value)` can change it in
@@ -449,49 +445,4 @@ fn Table.order(self) -> Order {
   }
 
   Order { start: 0, is_straight: true }
-}
-
-inline fn Table.vacate(edit self, slot: Int) -> Entry<K, V> {
-  require 0 <= slot < @slots.count(), @slots.entry(slot) is not none
-  claim never panics
-  claim @slots.entry(slot) is none and @slots.keeps_others(slot, old @slots)
-  claim @slots.keeps_expired(old @slots) and @keeps_routes(old self)
-  claim every handle: Handle<V> {
-    if (old @slots).locate(handle) == slot {
-      @has_expired(handle)
-    } else {
-      @keeps_in_place(handle, old self)
-    }
-  }
-
-  claim every key: K { (old @slots).holds(slot, key) or @keeps_key(key, old self) }
-
-  // The entry is counted in its level's figures, so none of them can go below zero.
-  prove tags.has_key(@tags[slot])
-  prove @occupancy.front.used >= 0 and @occupancy.back.used >= 0 and @occupancy.overflow.used >= 0
-  prove @occupancy.of(@layout.level_of(slot)).slots >= 0
-  prove @occupancy.of(@layout.level_of(slot)).used > 0
-  entry = @slots.vacate(slot)
-  edit figures = @occupancy.of(@layout.level_of(slot))
-  figures.used -= 1
-  @size -= 1
-  @slot_sum = @slot_sum -% u32.wrap(slot)
-
-  if @slots.is_worn_out(slot) {
-    @tags[slot] = tags.retired
-    figures.slots -= 1
-  } else {
-    @tags[slot] = tags.vacant
-  }
-
-  proof {
-    tags.sum_after_write(old @tags, @tags, slot)
-    (back, overflow) = (@layout.back_start(), @layout.overflow_start())
-    count_after_write(old @tags, @tags, slot, back, overflow, tags.has_key)
-    count_after_write(old @tags, @tags, slot, back, overflow, tag => tag != tags.retired)
-    count_after_write(old @tags, @tags, slot, overflow, @tags.size, tags.has_key)
-    count_after_write(old @tags, @tags, slot, overflow, @tags.size, tag => tag != tags.retired)
-  }
-
-  entry
 }

@@ -1,17 +1,17 @@
 // Lemmas about counting in a range of a list, as the occupancy figures do with a level's tags.
 
-// Writing one item changes a range's count only if the item is in it.
-pub proof fn count_after_write<T: Exact>(
+// A range's count has changed by just the share of the item at `at`, and only if that's in it.
+pub spec fn differs_by_item<T: Exact>(
   before: [T],
   after: [T],
   at: Int,
   start: Int,
   end: Int,
   is_counted: fn(T) -> Bool,
-) {
+) -> Bool {
   require 0 <= start <= end <= before.size, 0 <= at < before.size, after.size == before.size
-  require after == before.with_item_at(at, after[at])
-  claim after[start..end].count(is_counted) - before[start..end].count(is_counted)
+
+  after[start..end].count(is_counted) - before[start..end].count(is_counted)
     == if start <= at < end { Int(is_counted(after[at])) - Int(is_counted(before[at])) } else { 0 }
 }
 

@@ -82,6 +82,13 @@ spec fn Table.route_of(self, key: K) -> layout.Route {
   @layout.route(hashing.hash_of(key, @hasher))
 }
 
+// The key is new, there's capacity for it, and this is one of its slots.
+spec fn Table.can_hold(self, slot: Int, key: K) -> Bool {
+  @size < @capacity
+    and @route_of(key).has(slot)
+    and every other in 0..@slots.count() { not @slots.holds(other, key) }
+}
+
 // No slot that the key may use on this level could take another entry.
 spec fn Table.is_full_for(self, key: K, level: Level) -> Bool {
   every slot in 0..@slots.count() {

@@ -125,35 +125,8 @@ fn Table.restore_entry(edit self, slot: Int, serial: u64, take entry: Entry<K, V
   if @size == @capacity or not @layout.route(hash).has(slot) { return false }
   if @search(entry.key, hash) is not none { return false }
 
-  @tags[slot] = tags.tag_of(hash)
-  proof tags.sum_after_write(old @tags, @tags, slot)
-  @slot_sum = @slot_sum +% u32.wrap(slot)
-  @size += 1
-  @occupancy.of(@layout.level_of(slot)).used += 1
-  @slots.restore(slot, serial, entry)
-  prove @slots.has_distinct_keys()
+  @occupy(slot, hash, entry, saved_serial: serial)
   true
-}
-
-fn Table.restore_empty(edit self, slot: Int, serial: u64) {
-  require 0 <= slot < @tags.size, @tags[slot] == tags.vacant, @slots.has_reached(serial)
-  claim @slots.is_in_state(slot, serial, none) and @slots.keeps_others(slot, old @slots)
-
-  @slots.restore(slot, serial, none)
-  prove @slots.has_distinct_keys()
-  if @slots.is_worn_out(slot) {
-    @tags[slot] = tags.retired
-    @occupancy.of(@layout.level_of(slot)).slots -= 1
-  }
-
-  proof {
-    tags.sum_after_write(old @tags, @tags, slot)
-    (back, overflow) = (@layout.back_start(), @layout.overflow_start())
-    count_after_write(old @tags, @tags, slot, back, overflow, tags.has_key)
-    count_after_write(old @tags, @tags, slot, back, overflow, tag => tag != tags.retired)
-    count_after_write(old @tags, @tags, slot, overflow, @tags.size, tags.has_key)
-    count_after_write(old @tags, @tags, slot, overflow, @tags.size, tag => tag != tags.retired)
-  }
 }
 
 // ## Why a load gives a copy
@@ -177,13 +150,6 @@ pub spec fn Table.is_same_as(self, other: Table<K, V>) -> Bool {
     and @tags == other.tags
     and @slot_sum == other.slot_sum
     and identical(@slots, other.slots)
-}
-
-// The key is new, there's capacity for it, and this is one of its slots.
-spec fn Table.can_hold(self, slot: Int, key: K) -> Bool {
-  @size < @capacity
-    and @route_of(key).has(slot)
-    and every other in 0..@slots.count() { not @slots.holds(other, key) }
 }
 
 // The tables were made alike and have the same slots before `end`. This one has used no others.

@@ -28,7 +28,7 @@ pub Handle<V> is Hashed {
 
 pub data Entry<K, V> { key: K, value: V }
 
-type Serial = u64 where it < 1 << 56
+pub type Serial = u64 where it < 1 << 56
 
 // The serial of a slot's latest entry is kept beside it, so that a handle costs one cache miss.
 // It's in three pieces, which often fit in the padding after the entry.
@@ -115,6 +115,15 @@ pub inline fn Slots.handle(self, slot: Int) -> Handle<V> {
   @handle_for(slot, @serial(slot))
 }
 
+// The same, for a caller that has the serial and so needn't read the slot.
+pub inline fn Slots.handle_for(self, slot: Int, serial: Serial) -> Handle<V> {
+  require serial <= u64.max_value() >> @number_bits
+  claim if 0 <= slot < @count() { @slot_in(result) == slot and @serial_in(result) == serial }
+
+  proof serial_fits(serial, @number_bits)
+  Handle { stamp: ((serial << @number_bits) | u64(slot)) ^ @mark }
+}
+
 // Returns the slot of a handle's entry, or none if it has been removed or is another row's.
 pub inline fn Slots.locate(self, handle: Handle<V>) -> Int? {
   claim if @has_expired(handle) { result is none }
@@ -131,12 +140,12 @@ pub inline fn Slots.locate(self, handle: Handle<V>) -> Int? {
   }
 }
 
-// Puts an entry in a vacant slot, and returns its handle. It takes the caller's word that the slot
+// Puts an entry in a vacant slot, and returns its serial. It takes the caller's word that the slot
 // is vacant, since reading it would mean waiting for memory.
-pub inline fn Slots.fill(edit self, slot: Int, take entry: Entry<K, V>) -> ignorable Handle<V> {
+pub inline fn Slots.fill(edit self, slot: Int, take entry: Entry<K, V>) -> ignorable Serial {
   require 0 <= slot < @count(), @has_serials_left(slot)
   claim never panics
-  claim result == @handle(slot) and @locate(result) == slot
+  claim result == @serial(slot) and @locate(@handle(slot)) == slot
   claim identical(@cells[slot].entry, some(old entry))
 
   // Beyond the counter's share, a slot spends one serial on each entry.
@@ -157,12 +166,12 @@ pub inline fn Slots.fill(edit self, slot: Int, take entry: Entry<K, V>) -> ignor
   if @is_counting() {
     @counter += 1
     @cells[slot].low = @counter
-    return @handle_for(slot, @counter)
+    return u64(@counter)
   }
 
   serial = @cells[slot].serial() + 1
   @cells[slot].set_serial(serial)
-  @handle_for(slot, serial)
+  serial
 }
 
 pub fn Slots.set_value(edit self, slot: Int, take value: V) {
@@ -238,14 +247,6 @@ pub inline fn Slots.serial(self, slot: Int) -> Serial {
 
   if @is_counting() { return u64(@cells[slot].low) }
   @cells[slot].serial()
-}
-
-inline fn Slots.handle_for(self, slot: Int, serial: Serial) -> Handle<V> {
-  require serial <= u64.max_value() >> @number_bits
-  claim if 0 <= slot < @count() { @slot_in(result) == slot and @serial_in(result) == serial }
-
-  proof serial_fits(serial, @number_bits)
-  Handle { stamp: ((serial << @number_bits) | u64(slot)) ^ @mark }
 }
 
 inline fn Slots.slot_in(self, handle: Handle<V>) -> Int {
