@@ -43,7 +43,7 @@ pub type Table<K: Hashed + Equal + Owned, V: Owned> {
   tags: List<Tag>,
   slots: Slots<K, V>,
   latest_slot: Int,
-  slot_sum: u32,  // The wrapped sum of the used slots' numbers, which `order` draws on.
+  slot_sum: u32,  // The wrapped sum of the used slots' numbers, for `walk.choose_order`.
   seed: u64,
   packing: Packing,
 }
@@ -56,7 +56,7 @@ pub type Table<K: Hashed + Equal + Owned, V: Owned> {
 
   // A save leaves out what can be worked out again.
   claim is_derived_from_settings(@capacity, @seed, @packing, @layout, @hasher, @slots.mark)
-  claim @slot_sum == tags.slot_sum(@tags)
+  claim @slot_sum == walk.slot_sum(@tags)
 
   // No expired handle is revived, and no route changes. The exceptions only lend a value, and
   // `write_in_place` in proved.stet says the same of them.
@@ -94,7 +94,7 @@ pub fn Table.new(capacity: Size, seed: u64, packing: Packing = :turnover) -> Tab
   buckets = Layout(capacity, packing)
   seeded = hashing.seeded(seed)
   all_vacant = List.filled(buckets.slot_count(), tags.vacant)
-  proof tags.sum_of_vacant(all_vacant)
+  proof walk.sum_of_vacant(all_vacant)
 
   Table {
     capacity,
@@ -282,39 +282,16 @@ pub fn Table.follow(self, key: K, tiny_ref: TinyRef) -> edit V? {
 pub fn Table.each<K, V, E>(self, visit: fn(Handle<V>, K, V) fails E) fails E {
   // The closure runs once for each slot that has an entry, and for no other.
   claim if succeeds {
-    every slot in 0..@slots.count() { tags.visit_slot(slot).calls.size == Int(@has_entry_in(slot)) }
+    every slot in 0..@slots.count() { walk.visit_slot(slot).calls.size == Int(@has_entry_in(slot)) }
   } except [visit]
 
-  tags.each_used(@tags, @order(), slot => {
+  walk.each_used(@tags, @order(), slot => {
     claim Table.visit_entry(_, slot).calls.size == 1 and Table.visit_entry.calls.size == 1 except [
       visit,
     ]
 
     @visit_entry(slot, visit)
   })
-}
-
-inline fn Table.visit_entry<K, V, E>(self, slot: Int, visit: fn(Handle<V>, K, V) fails E) fails E {
-  // It calls `visit` once, with the handle, the key and the value of this slot's entry.
-  claim call_visit.calls.size == 1 except [visit]
-  claim before call_visit<K, V>(handle, key, value, _) {
-    @slots.locate(handle) == slot
-      and identical(@key_at(handle), some(key))
-      and identical(@at(handle), some(value))
-  } except [visit]
-
-  entry = @slots.entry(slot) else panic("a slot with a key's tag has an entry")
-  call_visit(@slots.handle(slot), entry.key, entry.value, visit)
-}
-
-// A claim can ask about the calls of this function, as it can't about those of a closure.
-inline fn call_visit<K, V, E>(
-  handle: Handle<V>,
-  key: K,
-  value: V,
-  visit: fn(Handle<V>, K, V) fails E,
-) fails E {
-  visit(handle, key, value)
 }
 
 // Removes the entries for which `keep` returns false. The others stay where they are.
@@ -400,6 +377,8 @@ pub fn Table.clear(edit self) {
   }
 }
 
+// ## Helpers for the calls above
+
 inline fn Table.slot_of(self, key: K) -> Int? { @search(key, hashing.hash_of(key, @hasher)) }
 
 inline fn Table.search(self, key: K, hash: u64) -> Int? {
@@ -431,18 +410,29 @@ inline fn Table.prefetch_home(self, hash: u64) {
 
 inline fn Table.uses_overflow(self) -> Bool { @occupancy.overflow.used != 0 }
 
-// The order of `each` and `retain`. If it never changed, a cache that skips some places in it would
-// never free their slots, and the back buckets would fill one by one. So it starts at an entry
-// that's drawn again whenever a key comes or goes, and any entry is as likely at any place.
 fn Table.order(self) -> Order {
-  // A tiny or nearly empty table has too few entries to need that, and would be slowed the most.
-  if @capacity > layout.route_size and @size > @capacity / 16 {
-    // An empty slot won't do, since evicting from there would empty the emptiest buckets first.
-    for attempt in 0..@tags.size {
-      start = hashing.hash_of((@slot_sum, attempt), @hasher) % u64(@tags.size)
-      if tags.has_key(@tags[Int(start)]) { return Order { start, is_straight: false } }
-    }
-  }
+  walk.choose_order(@tags, @capacity, @size, @slot_sum, @hasher)
+}
 
-  Order { start: 0, is_straight: true }
+inline fn Table.visit_entry<K, V, E>(self, slot: Int, visit: fn(Handle<V>, K, V) fails E) fails E {
+  // It calls `visit` once, with the handle, the key and the value of this slot's entry.
+  claim call_visit.calls.size == 1 except [visit]
+  claim before call_visit<K, V>(handle, key, value, _) {
+    @slots.locate(handle) == slot
+      and identical(@key_at(handle), some(key))
+      and identical(@at(handle), some(value))
+  } except [visit]
+
+  entry = @slots.entry(slot) else panic("a slot with a key's tag has an entry")
+  call_visit(@slots.handle(slot), entry.key, entry.value, visit)
+}
+
+// A claim can ask about the calls of this function, as it can't about those of a closure.
+inline fn call_visit<K, V, E>(
+  handle: Handle<V>,
+  key: K,
+  value: V,
+  visit: fn(Handle<V>, K, V) fails E,
+) fails E {
+  visit(handle, key, value)
 }

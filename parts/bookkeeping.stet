@@ -19,7 +19,7 @@ inline fn Table.occupy(
   prove @slots.entry(slot) is none and not @slots.is_worn_out(slot)
   prove 0 <= @occupancy.of(@layout.level_of(slot)).used <= @size
   @tags[slot] = tags.tag_of(hash)
-  proof tags.sum_after_write(old @tags, @tags, slot)
+  proof walk.sum_after_write(old @tags, @tags, slot)
   @slot_sum = @slot_sum +% u32.wrap(slot)
   @size += 1
   @occupancy.of(@layout.level_of(slot)).used += 1
@@ -63,7 +63,7 @@ inline fn Table.vacate(edit self, slot: Int) -> Entry<K, V> {
     @tags[slot] = tags.vacant
   }
 
-  proof tags.sum_after_write(old @tags, @tags, slot)
+  proof walk.sum_after_write(old @tags, @tags, slot)
   proof counts_after_write(old @tags, @tags, slot, @layout)
 
   entry
@@ -80,7 +80,7 @@ fn Table.restore_empty(edit self, slot: Int, serial: u64) {
     retire(edit @tags[slot], edit @occupancy.of(@layout.level_of(slot)))
   }
 
-  proof tags.sum_after_write(old @tags, @tags, slot)
+  proof walk.sum_after_write(old @tags, @tags, slot)
   proof counts_after_write(old @tags, @tags, slot, @layout)
 }
 

@@ -1,12 +1,11 @@
-// Searches a key's route without reading the entries. Each slot has a tag, which says that it's
-// vacant or retired, or else is 15 bits of its key's hash. A bucket's tags are compared all at
-// once.
+// Each slot has a tag, which says that it's vacant or retired, or else is 15 bits of its key's
+// hash. By comparing a bucket's tags all at once, a table finds a key, or a vacant slot for a new
+// one, without reading the other entries.
 //
 // With 8 bits, one search in four would read a wrong entry from a full front bucket, and each such
 // read is a cache miss.
 import masks
 import ./layout { Home, Layout, Route, back_size, front_size, overflow_size }
-import ./walk { Order, Walk }
 
 pub type Tag = u16
 
@@ -132,39 +131,6 @@ pub inline fn vacancy(tags: [Tag], route: Route, home: Home) -> Int? {
   if spare != 0 { route.overflow + masks.first_set_bit(spare) } else { none }
 }
 
-// Calls `visit` on each slot that has a key's tag, in the order of a walk.
-pub inline fn each_used<E>(tags: [Tag], order: Order, visit: fn(Int) fails E) fails E {
-  require tags.size > 0
-  claim if succeeds {
-    every slot in 0..tags.size { visit_slot(slot).calls.size == Int(has_key(tags[slot])) }
-  } except [visit]
-
-  var walk = Walk(order, tags.size)
-  loop {
-    decreases walk.laps_left
-
-    // Each used slot that has been passed was visited once, and no other has been visited.
-    invariant every other in 0..tags.size {
-      visit_slot(other).calls.size == Int(not walk.has(other) and has_key(tags[other]))
-    }
-
-    var lap = walk.next_lap() else break
-    while lap.next() is some(slot) {
-      invariant every other in 0..tags.size { not (walk.has(other) and lap.has(other)) }
-      invariant every other in 0..tags.size {
-        visit_slot(other).calls.size
-          == Int(not (walk.has(other) or lap.has(other)) and has_key(tags[other]))
-      }
-
-      tags.prefetch(lap.upcoming())
-      if has_key(tags[slot]) { visit_slot(slot, visit) }
-    }
-  }
-}
-
-// A claim can count the calls of this function, as it can't those of a closure.
-inline fn visit_slot<E>(slot: Int, visit: fn(Int) fails E) fails E { visit(slot) }
-
 // Returns the first bit that's set at or after `start`, going round to bit 0 after bit 63.
 inline fn first_set_bit_from(mask: u64, start: Home) -> Int {
   claim if mask != 0 { 0 <= result < 64 and has_bit(mask, result) }
@@ -237,34 +203,4 @@ spec fn is_full(tags: [Tag], start: Int, size: Int) -> Bool {
 pub spec fn room_in(tags: [Tag], back_start: Int) -> Int {
   bucket = tags.slice(back_start, back_start + back_size) else return 0
   bucket.count(tag => tag == vacant)
-}
-
-// The wrapped sum of the numbers of the slots that have a key's tag.
-pub spec fn slot_sum(tags: [Tag]) -> u32 {
-  opaque
-  tag = tags.last() else return 0
-  last = tags.size - 1
-  slot_sum(tags[..last]) +% share_of_sum(last, tag)
-}
-
-spec fn share_of_sum(slot: Int, tag: Tag) -> u32 {
-  if has_key(tag) { u32.wrap(slot) } else { 0 }
-}
-
-pub proof fn sum_of_vacant(tags: [Tag]) {
-  require every tag in tags { tag == vacant }
-  claim slot_sum(tags) == 0
-
-  if tags.size > 0 { sum_of_vacant(tags[..tags.size - 1]) }
-}
-
-// Writing one tag changes just that slot's share of the sum.
-pub proof fn sum_after_write(before: [Tag], after: [Tag], slot: Int) {
-  require 0 <= slot < before.size, after.size == before.size
-  require after == before.with_item_at(slot, after[slot])
-  claim slot_sum(after)
-    == (slot_sum(before) -% share_of_sum(slot, before[slot])) +% share_of_sum(slot, after[slot])
-
-  last = before.size - 1
-  if slot < last { sum_after_write(before[..last], after[..last], slot) }
 }

@@ -61,17 +61,6 @@ test "the quick search agrees with the plain one" (hash: u64, picks: [u8; 3], is
     == search_route(tags, own, tag_of(hash), slot => is_there and slot == tagged[2])
 }
 
-test "just the slots that have a key's tag are visited" {
-  used = [0, 31, 32, 100, 255]
-  var visited = List<Int>()
-  each_used(
-    tags_with(each(2, 0x8000, 0xffff), used, each(vacant, retired)),
-    Order { start: 0, is_straight: false },
-    slot => visited.push(slot),
-  )
-  expect visited == [0, 32, 100, 31, 255]
-}
-
 test "no key's tag means vacant or retired" {
   tag = tag_of(each(0, 1, 2, 0x1_0000, 0x1_0001))
   expect tag != vacant and tag != retired
