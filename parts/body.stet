@@ -22,35 +22,35 @@ type SlotHead = (Int, u64, Bool)
 
 pub fn write<K: Owned + Savable, V: Owned + Savable>(
   settings: Settings,
-  row: Slots<K, V>,
+  slots: Slots<K, V>,
 ) -> List<u8> fails TooDeep {
-  claim if is_readable(row) { succeeds and spells(result, settings, row) }
+  claim if is_readable(slots) { succeeds and spells(result, settings, slots) }
 
   var out = bytes.encode(settings)
-  for slot in 0..row.count() {
-    invariant if is_readable(row) {
-      out + bytes_from(row, slot) == bytes.written(settings) + bytes_from(row, 0)
+  for slot in 0..slots.count() {
+    invariant if is_readable(slots) {
+      out + bytes_from(slots, slot) == bytes.written(settings) + bytes_from(slots, 0)
     }
 
-    if row.was_used(slot) { write_slot(row, slot, edit out) }
+    if slots.was_used(slot) { write_slot(slots, slot, edit out) }
   }
 
   out
 }
 
 fn write_slot<K: Owned + Savable, V: Owned + Savable>(
-  row: Slots<K, V>,
+  slots: Slots<K, V>,
   slot: Int,
   edit out: List<u8>,
 ) fails TooDeep {
-  require 0 <= slot < row.count()
-  claim if is_readable(row) and row.was_used(slot) {
-    succeeds and out == old out + slot_bytes(row, slot)
+  require 0 <= slot < slots.count()
+  claim if is_readable(slots) and slots.was_used(slot) {
+    succeeds and out == old out + slot_bytes(slots, slot)
   }
 
-  head: SlotHead = (slot, row.serial(slot), row.entry(slot) is not none)
+  head: SlotHead = (slot, slots.serial(slot), slots.entry(slot) is not none)
   bytes.encode_to(head, edit out)
-  entry = row.entry(slot) else return
+  entry = slots.entry(slot) else return
   write_next(entry.key, edit out)
   write_next(entry.value, edit out)
 }
@@ -85,13 +85,13 @@ pub fn read_slot<K: Owned + Savable, V: Owned + Savable>(
   body: [u8],
   edit at: Int,
 ) -> SavedSlot<K, V>? {
-  claim every row: Slots<K, V> {
-    every next in 0..row.count() {
-      if has_left(body, old at, row, next) and row.was_used(next) {
+  claim every slots: Slots<K, V> {
+    every next in 0..slots.count() {
+      if has_left(body, old at, slots, next) and slots.was_used(next) {
         result is some(saved)
           and saved.slot == next
-          and row.is_in_state(next, saved.serial, saved.entry)
-          and has_left(body, at, row, next + 1)
+          and slots.is_in_state(next, saved.serial, saved.entry)
+          and has_left(body, at, slots, next + 1)
           and at > old at
       }
     }
@@ -118,65 +118,65 @@ spec fn is_exact<T: Owned + Savable>() -> Bool {
 pub spec fn spells<K: Owned + Savable, V: Owned + Savable>(
   body: [u8],
   settings: Settings,
-  row: Slots<K, V>,
+  slots: Slots<K, V>,
 ) -> Bool {
-  body == bytes.written(settings) + bytes_from(row, 0) and is_readable(row)
+  body == bytes.written(settings) + bytes_from(slots, 0) and is_readable(slots)
 }
 
-// What's left of the body after `at` is the row's slots from `start` on.
+// What's left of the body after `at` is the slots from `start` on.
 pub spec fn has_left<K: Owned + Savable, V: Owned + Savable>(
   body: [u8],
   at: Int,
-  row: Slots<K, V>,
+  slots: Slots<K, V>,
   start: Int,
 ) -> Bool {
   opaque
   0 <= at <= body.size
-    and 0 <= start <= row.count()
-    and body[at..] == bytes_from(row, start)
-    and is_readable(row)
+    and 0 <= start <= slots.count()
+    and body[at..] == bytes_from(slots, start)
+    and is_readable(slots)
 }
 
-// Each key and value in the row reads back exactly.
-pub spec fn is_readable<K: Owned + Savable, V: Owned + Savable>(row: Slots<K, V>) -> Bool {
-  is_exact<K>() and is_exact<V>() and every slot in 0..row.count() { fits(row, slot) }
+// Each key and value in the slots reads back exactly.
+pub spec fn is_readable<K: Owned + Savable, V: Owned + Savable>(slots: Slots<K, V>) -> Bool {
+  is_exact<K>() and is_exact<V>() and every slot in 0..slots.count() { fits(slots, slot) }
 }
 
 // The slot has no key or value that's nested too deeply to be read.
-spec fn fits<K: Owned + Savable, V: Owned + Savable>(row: Slots<K, V>, slot: Int) -> Bool {
-  if not (0 <= slot < row.count()) { return true }
-  entry = row.entry(slot) else return true
+spec fn fits<K: Owned + Savable, V: Owned + Savable>(slots: Slots<K, V>, slot: Int) -> Bool {
+  if not (0 <= slot < slots.count()) { return true }
+  entry = slots.entry(slot) else return true
   bytes.fits(entry.key) and bytes.fits(entry.value)
 }
 
 spec fn bytes_from<K: Owned + Savable, V: Owned + Savable>(
-  row: Slots<K, V>,
+  slots: Slots<K, V>,
   start: Int,
 ) -> List<u8> {
-  if not (0 <= start < row.count()) { return [] }
-  slot_bytes(row, start) + bytes_from(row, start + 1)
+  if not (0 <= start < slots.count()) { return [] }
+  slot_bytes(slots, start) + bytes_from(slots, start + 1)
 }
 
 spec fn slot_bytes<K: Owned + Savable, V: Owned + Savable>(
-  row: Slots<K, V>,
+  slots: Slots<K, V>,
   slot: Int,
 ) -> List<u8> {
-  if not (0 <= slot < row.count() and row.was_used(slot)) { return [] }
-  head: SlotHead = (slot, row.serial(slot), row.entry(slot) is not none)
-  entry = row.entry(slot) else return bytes.written(head)
+  if not (0 <= slot < slots.count() and slots.was_used(slot)) { return [] }
+  head: SlotHead = (slot, slots.serial(slot), slots.entry(slot) is not none)
+  entry = slots.entry(slot) else return bytes.written(head)
   bytes.written(head) + bytes.written(entry.key) + bytes.written(entry.value)
 }
 
-// The first slot from `start` on that has been used, or the row's end.
-pub spec fn next_used<K: Owned, V: Owned>(row: Slots<K, V>, start: Int) -> Int {
-  claim if 0 <= start <= row.count() {
-    start <= result <= row.count()
-      and (result == row.count() or row.was_used(result))
-      and every slot in start..result { not row.was_used(slot) }
+// The first slot from `start` on that has been used, or else the count of slots.
+pub spec fn next_used<K: Owned, V: Owned>(slots: Slots<K, V>, start: Int) -> Int {
+  claim if 0 <= start <= slots.count() {
+    start <= result <= slots.count()
+      and (result == slots.count() or slots.was_used(result))
+      and every slot in start..result { not slots.was_used(slot) }
   }
 
-  if 0 <= start < row.count() and not row.was_used(start) {
-    next_used(row, start + 1)
+  if 0 <= start < slots.count() and not slots.was_used(start) {
+    next_used(slots, start + 1)
   } else {
     start
   }
@@ -186,13 +186,13 @@ pub spec fn next_used<K: Owned, V: Owned>(row: Slots<K, V>, start: Int) -> Int {
 pub proof fn skip_unused<K: Owned + Savable, V: Owned + Savable>(
   body: [u8],
   at: Int,
-  row: Slots<K, V>,
+  slots: Slots<K, V>,
   start: Int,
 ) {
-  require has_left(body, at, row, start)
-  decreases row.count() - start
-  claim has_left(body, at, row, next_used(row, start))
-  claim (at == body.size) == (next_used(row, start) == row.count())
+  require has_left(body, at, slots, start)
+  decreases slots.count() - start
+  claim has_left(body, at, slots, next_used(slots, start))
+  claim (at == body.size) == (next_used(slots, start) == slots.count())
 
-  if start < row.count() and not row.was_used(start) { skip_unused(body, at, row, start + 1) }
+  if start < slots.count() and not slots.was_used(start) { skip_unused(body, at, slots, start + 1) }
 }

@@ -187,6 +187,6 @@ proof fn Table.all_restored(self, original: Table<K, V>) {
   require @is_restored_before(@slots.count(), original)
   claim @is_same_as(original)
 
-  slots.all_restored(@slots, original.slots)
+  @slots.all_restored(original.slots)
   prove every slot in 0..@tags.size { @tags[slot] == original.tags[slot] }
 }

@@ -1,16 +1,17 @@
-// A fixed row of slots for entries, and the checked handles that refer to them.
+// A table's slots for entries, and the checked handles that refer to them.
 //
 // Each entry gets a serial number that's higher than any that its slot has had before. A handle is
 // the slot's number and that serial, so it never matches a later entry. The serial gets every bit
 // that the number doesn't need, since a table can't grow to replace a slot whose serials run out,
 // and one busy key would use up 32 bits in a minute.
 //
-// At first the serials come from one counter for the whole row, so filling a slot doesn't have to
+// At first the serials come from one counter for the whole table, so filling a slot doesn't have to
 // wait to read it. That would wear all the slots out together, so the counter stops early on. From
 // then on each slot counts for itself.
 //
-// Every row has the same numbers and serials, so a handle is XORed with a random word, its row's
-// mark. A row with another mark reads it as random bytes. That takes no bits from the serial.
+// Every table has the same numbers and serials, so a handle is XORed with a random word, its
+// table's mark. A table with another mark reads it as random bytes. That takes no bits from the
+// serial.
 import bytes { Bytes }
 import ./hashing { Hashed, Hasher }
 
@@ -124,7 +125,7 @@ pub inline fn Slots.handle_for(self, slot: Int, serial: Serial) -> Handle<V> {
   Handle { stamp: ((serial << @number_bits) | u64(slot)) ^ @mark }
 }
 
-// Returns the slot of a handle's entry, or none if it has been removed or is another row's.
+// Returns the slot of a handle's entry, or none if it has been removed or is another table's.
 pub inline fn Slots.locate(self, handle: Handle<V>) -> Int? {
   claim if @has_expired(handle) { result is none }
   claim every slot in 0..@count() {
@@ -193,7 +194,7 @@ pub inline fn Slots.vacate(edit self, slot: Int) -> Entry<K, V> {
   @cells[slot].entry.take() else panic("only a slot with an entry is vacated")
 }
 
-// Moves the counter on to where a saved row had it.
+// Moves the counter on to where a saved table had it.
 pub fn Slots.restore_counter(edit self, counter: u32) {
   require counter >= @counter
   claim every slot in 0..@count() { @was_used(slot) == (old self).was_used(slot) }
@@ -201,13 +202,13 @@ pub fn Slots.restore_counter(edit self, counter: u32) {
   @counter = counter
 }
 
-// Whether this row could have given out a serial by now. If a slot had one that's ahead of the
+// Whether these slots could have given out a serial by now. If a slot had one that's ahead of the
 // counter, a later entry could get it again.
 pub fn Slots.has_reached(self, serial: u64) -> Bool {
   serial <= if @is_counting() { u64(@counter) } else { @last_serial }
 }
 
-// Gives a slot the serial and the entry that it had in a saved row.
+// Gives a slot the serial and the entry that it had in a saved table.
 pub fn Slots.restore(edit self, slot: Int, serial: u64, take entry: Entry<K, V>?) {
   require 0 <= slot < @count(), @has_reached(serial)
   claim identical(@cells[slot].entry, old entry) and @serial(slot) == serial
@@ -318,7 +319,7 @@ pub spec fn Slots.keeps_key<K: Owned + Equal, V>(self, key: K, before: Slots<K, 
   }
 }
 
-// The rows make their handles alike, and have the same slots before `end`. This one has used no
+// The two make their handles alike, and have the same slots before `end`. This one has used no
 // others.
 pub spec fn Slots.is_restored_before(self, end: Int, original: Slots<K, V>) -> Bool {
   @count() == original.count()
@@ -337,8 +338,8 @@ pub spec fn Slots.is_in_state(self, slot: Int, serial: u64, entry: Entry<K, V>?)
   0 <= slot < @count() and @serial(slot) == serial and identical(@cells[slot].entry, entry)
 }
 
-// The rest of a row follows from its count.
-pub proof fn all_restored<K: Owned, V: Owned>(row: Slots<K, V>, original: Slots<K, V>) {
-  require row.is_restored_before(row.count(), original)
-  claim identical(row, original)
+// The other fields follow from the count.
+pub proof fn Slots.all_restored(self, original: Slots<K, V>) {
+  require @is_restored_before(@count(), original)
+  claim identical(self, original)
 }
