@@ -3,12 +3,7 @@
 # float in a key can fail that, and a handle mustn't. Run this from the package's folder.
 set -eu
 
-package=$PWD
-app=$(mktemp -d)
-trap 'rm -rf "$app"' EXIT
-stet new "$app/importer" tool empty
-cd "$app/importer"
-stet add "$package" local/iceberg
+. test/support/new_importer.sh
 
 cat > src/main.stet <<'END'
 must not panic

@@ -2,13 +2,8 @@
 # One run of an importer saves a table and two links to files, and another run follows those links.
 set -eu
 
-package=$PWD
-app=$(mktemp -d)
-trap 'rm -rf "$app"' EXIT
-stet new "$app/importer" tool empty
-cd "$app/importer"
-echo '  may edit $2, $3' >> package.stet
-stet add "$package" local/iceberg
+. test/support/new_importer.sh
+allow 'may edit $2, $3'
 
 cat > src/main.stet <<'END'
 import bytes { Bytes }

@@ -3,12 +3,7 @@
 # since an importer's proof doesn't see into the package as the package's own does.
 set -eu
 
-package=$PWD
-app=$(mktemp -d)
-trap 'rm -rf "$app"' EXIT
-stet new "$app/importer" tool empty
-cd "$app/importer"
-stet add "$package" local/iceberg
+. test/support/new_importer.sh
 
 cat > src/main.stet <<'END'
 must not panic

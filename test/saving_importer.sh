@@ -3,12 +3,7 @@
 # records, even those that don't read back exactly.
 set -eu
 
-package=$PWD
-app=$(mktemp -d)
-trap 'rm -rf "$app"' EXIT
-stet new "$app/importer" tool empty
-cd "$app/importer"
-stet add "$package" local/iceberg
+. test/support/new_importer.sh
 
 cat > src/main.stet <<'END'
 must not panic
