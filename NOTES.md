@@ -23,13 +23,12 @@ Emptying a table counts as removing each of its entries.
 15. A save that succeeds is never refused for the depth of its keys or values. If one is nested too deeply to be read back, `save` fails with `TooDeep`.
 
 ## Other rules
-- A one-byte reference isn't checked as a handle is. If its key is removed and put back, it finds the new entry if that has the same slot, and otherwise nothing.
 - A reference's byte is always below 160. Larger ones find nothing.
 - A slot is retired when the entry that had its last handle is removed. It then counts as full, and leaves the occupancy figures.
-- A refused `put` drops the key and the value that it took, even a value that can't be copied.
 - A key that isn't equal to itself, such as one that holds a NaN, is a new key each time that it's put. No lookup by key finds it.
 - A table of capacity 0 is allowed, and refuses every key. Even that one has 160 slots.
 - Any handle can be a key or be written as bytes, even if its table's values can't.
 - The same calls give the same bytes in a save.
 - If keys hash differently now, a save still loads so long as each key is in one of its own slots, and no two are equal. That's usual in a table with one front bucket.
 - A load doesn't ask how an entry came to be in the back or the overflow area. Rule 6 covers the keys that are put afterward.
+- The owner requires README.md to keep two warnings: that someone who watches where keys land can crowd a table, and that a float in a key can fail an importer's proof.
