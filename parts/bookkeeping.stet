@@ -91,13 +91,15 @@ inline fn retire(edit tag: Tag, edit figures: LevelOccupancy) {
   figures.slots -= 1
 }
 
-// Writing one tag changes the counts of the back and the overflow area by just that slot's share.
+// Writing one tag changes each level's two counts by just that slot's share.
 proof fn counts_after_write(before: [Tag], after: [Tag], slot: Int, buckets: Layout) {
   require 0 <= slot < before.size, before.size == buckets.slot_count(), after.size == before.size
   require after == before.with_item_at(slot, after[slot])
 
   spec back = buckets.back_start()
   spec overflow = buckets.overflow_start()
+  claim differs_by_item(before, after, slot, 0, back, tags.has_key)
+  claim differs_by_item(before, after, slot, 0, back, tag => tag != tags.retired)
   claim differs_by_item(before, after, slot, back, overflow, tags.has_key)
   claim differs_by_item(before, after, slot, back, overflow, tag => tag != tags.retired)
   claim differs_by_item(before, after, slot, overflow, after.size, tags.has_key)
