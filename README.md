@@ -260,7 +260,7 @@ Beside its keys and values, a save takes under 100 bytes, and at most 13 for eac
 
 ## What's proved
 
-These hold whatever has been done to a table. They're proved for Int values and four kinds of key, and [the last part](#where-the-proofs-stop) says what that leaves out. The claims about one call are on the table's methods, and those about several calls are in proved.stet.
+These hold whatever has been done to a table. They're proved for Int values and four kinds of key, and [Where the proofs stop](#where-the-proofs-stop) says what that leaves out. The claims about one call are on the table's methods, and those about several calls are in proved.stet.
 
 ### Links to entries
 
@@ -305,7 +305,7 @@ These hold whatever has been done to a table. They're proved for Int values and 
 - They're checked for Int values with keys of Int, Text and two record types, one of which is a pair of handles, and in part for the records in bench/ and demo/. Other types run the same code, but it's up to you that equal keys add the same parts to their hash.
 - A save loads as the same table only if its keys and values read back as they were written. One with a skipped field doesn't, and one that's nested too deeply makes `save` fail.
 - Your own code can still panic or loop for ever when the table calls it. That goes for a hash, a closure, a cleanup, and any code that writes or reads your types.
-- If your program has any claim of its own, its release may prove some of these again for your types. That can fail if a key holds a float, so keep the float's `bits()` in the key instead. A handle to a float is no trouble, as slow/handle_keys.sh shows.
+- If your program has any claim of its own, or says `must not panic`, its release may prove some of these again for your types. That can fail if a key holds a float, so keep the float's `bits()` in the key instead. A handle to a float is no trouble, as slow/handle_keys.sh shows.
 - `each`, `retain` and `handle_by` are proved for the closures that this package passes them. For `retain`, those cover any choice of entries by key and value. `each` is proved in three steps, which a reader has to put together: the slots that it walks, the call for each slot, and that call's arguments. The two one-line helpers that join the steps and call `visit` are only tested.
 - Nothing rules out running out of memory, as `Table.new` and `load` do if the capacity is too large. `Table.new` can also panic then.
 - Your own build doesn't rely on these proofs, so it keeps a few checks of indexes and sums at run time. If your program says `must not panic`, it proves those for itself, as test/importer.sh and test/saving_importer.sh do.
