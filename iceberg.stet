@@ -14,7 +14,7 @@ import ./parts/envelope
 import ./parts/hashing
 import ./parts/layout { Layout }
 import ./parts/occupancy
-import ./parts/slots { Serial, Slots }
+import ./parts/slots { Slots }
 import ./parts/tags { Tag }
 import ./parts/tiny_refs
 import ./parts/walk { Order, Walk }
@@ -159,15 +159,18 @@ pub inline fn Table.put(edit self, take key: K, take value: V) -> ignorable Hand
 
   if @size == @capacity { fail :full }
   slot = tags.vacancy(@tags, @layout.route(hash), layout.home_of(hash)) else fail :crowded
-  prove @is_free(slot) and not @has(key)
+  prove @slots.entry(slot) is none and not @slots.is_worn_out(slot) and not @has(key)
+  prove 0 <= @occupancy.of(@layout.level_of(slot)).used <= @size
   proof {
     @room_is_in_tags(route.first_back)
     @room_is_in_tags(route.second_back)
   }
 
-  serial = @occupy(slot, hash, Entry { key, value })
+  edit figures = @occupancy.of(@layout.level_of(slot))
+  occupy(slot, hash, edit @tags[slot], edit @slot_sum, edit @size, edit figures)
+  proof walk.sum_after_write(old @tags, @tags, slot)
   @latest_slot = slot
-  @slots.handle_for(slot, serial)
+  @slots.fill(slot, Entry { key, value })
 }
 
 // Returns the key's value itself, so `if edit table.get(key) is some(value)` can change it in

@@ -1,33 +1,30 @@
-// The only code that changes whether a slot is vacant, used or retired. Each such change also has
-// to update what the table keeps about its slots: the tags, `slot_sum`, the size and the figures.
+// What a table keeps about its slots: the tags, `slot_sum`, the size and the figures. Only the code
+// here changes those, as a slot is occupied, vacated or retired.
 part of iceberg
 
-// Puts a new entry in a vacant slot, and returns its serial. That's the slot's next one, unless the
-// entry comes from a save and brings its own.
-inline fn Table.occupy(
-  edit self,
+// Records that a vacant slot is getting a key with this hash. The caller then stores the entry.
+//
+// This and `retire` take fields, since the table's claims don't hold partway through a change. A
+// method that stored the entry too would need a `proved require`, and with one of those the proof
+// in test/importer.sh fails.
+inline fn occupy(
   slot: Int,
   hash: u64,
-  take entry: Entry<K, V>,
-  saved_serial: u64? = none,
-) -> ignorable Serial {
-  require 0 <= slot < @tags.size, @size < @capacity
-  require if saved_serial is some(serial) { @slots.has_reached(serial) }
-  proved require @tags[slot] == tags.vacant and @can_hold(slot, entry.key)
-  proved require hash == hashing.hash_of(entry.key, @hasher)
+  edit tag: Tag,
+  edit slot_sum: u32,
+  edit size: Size,
+  edit figures: LevelOccupancy,
+) {
+  tag = tags.tag_of(hash)
+  slot_sum = slot_sum +% u32.wrap(slot)
+  size += 1
+  figures.used += 1
+}
 
-  prove @slots.entry(slot) is none and not @slots.is_worn_out(slot)
-  prove 0 <= @occupancy.of(@layout.level_of(slot)).used <= @size
-  @tags[slot] = tags.tag_of(hash)
-  proof walk.sum_after_write(old @tags, @tags, slot)
-  @slot_sum = @slot_sum +% u32.wrap(slot)
-  @size += 1
-  @occupancy.of(@layout.level_of(slot)).used += 1
-
-  serial = saved_serial else return @slots.fill(slot, entry)
-  @slots.restore(slot, serial, entry)
-  prove @slots.has_distinct_keys()
-  serial
+// Takes an empty slot out of service for good.
+inline fn retire(edit tag: Tag, edit figures: LevelOccupancy) {
+  tag = tags.retired
+  figures.slots -= 1
 }
 
 // Takes a slot's entry out, and retires the slot if that entry had its last serial.
@@ -82,13 +79,6 @@ fn Table.restore_empty(edit self, slot: Int, serial: u64) {
 
   proof walk.sum_after_write(old @tags, @tags, slot)
   proof counts_after_write(old @tags, @tags, slot, @layout)
-}
-
-// Takes an empty slot out of service for good. This can't be a method, since the table's claims
-// don't hold partway through a change.
-inline fn retire(edit tag: Tag, edit figures: LevelOccupancy) {
-  tag = tags.retired
-  figures.slots -= 1
 }
 
 // Writing one tag changes each level's two counts by just that slot's share.

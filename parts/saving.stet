@@ -125,7 +125,11 @@ fn Table.restore_entry(edit self, slot: Int, serial: u64, take entry: Entry<K, V
   if @size == @capacity or not @layout.route(hash).has(slot) { return false }
   if @search(entry.key, hash) is not none { return false }
 
-  @occupy(slot, hash, entry, saved_serial: serial)
+  edit figures = @occupancy.of(@layout.level_of(slot))
+  occupy(slot, hash, edit @tags[slot], edit @slot_sum, edit @size, edit figures)
+  proof walk.sum_after_write(old @tags, @tags, slot)
+  @slots.restore(slot, serial, entry)
+  prove @slots.has_distinct_keys()
   true
 }
 

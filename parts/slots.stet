@@ -29,7 +29,7 @@ pub Handle<V> is Hashed {
 
 pub data Entry<K, V> { key: K, value: V }
 
-pub type Serial = u64 where it < 1 << 56
+type Serial = u64 where it < 1 << 56
 
 // The serial of a slot's latest entry is kept beside it, so that a handle costs one cache miss.
 // It's in three pieces, which often fit in the padding after the entry.
@@ -116,15 +116,6 @@ pub inline fn Slots.handle(self, slot: Int) -> Handle<V> {
   @handle_for(slot, @serial(slot))
 }
 
-// The same, for a caller that has the serial and so needn't read the slot.
-pub inline fn Slots.handle_for(self, slot: Int, serial: Serial) -> Handle<V> {
-  require serial <= u64.max_value() >> @number_bits
-  claim if 0 <= slot < @count() { @slot_in(result) == slot and @serial_in(result) == serial }
-
-  proof serial_fits(serial, @number_bits)
-  Handle { stamp: ((serial << @number_bits) | u64(slot)) ^ @mark }
-}
-
 // Returns the slot of a handle's entry, or none if it has been removed or is another table's.
 pub inline fn Slots.locate(self, handle: Handle<V>) -> Int? {
   claim if @has_expired(handle) { result is none }
@@ -141,12 +132,12 @@ pub inline fn Slots.locate(self, handle: Handle<V>) -> Int? {
   }
 }
 
-// Puts an entry in a vacant slot, and returns its serial. It takes the caller's word that the slot
+// Puts an entry in a vacant slot, and returns its handle. It takes the caller's word that the slot
 // is vacant, since reading it would mean waiting for memory.
-pub inline fn Slots.fill(edit self, slot: Int, take entry: Entry<K, V>) -> ignorable Serial {
+pub inline fn Slots.fill(edit self, slot: Int, take entry: Entry<K, V>) -> ignorable Handle<V> {
   require 0 <= slot < @count(), @has_serials_left(slot)
   claim never panics
-  claim result == @serial(slot) and @locate(@handle(slot)) == slot
+  claim result == @handle(slot) and @locate(result) == slot
   claim identical(@cells[slot].entry, some(old entry))
 
   // Beyond the counter's share, a slot spends one serial on each entry.
@@ -167,12 +158,12 @@ pub inline fn Slots.fill(edit self, slot: Int, take entry: Entry<K, V>) -> ignor
   if @is_counting() {
     @counter += 1
     @cells[slot].low = @counter
-    return u64(@counter)
+    return @handle_for(slot, @counter)
   }
 
   serial = @cells[slot].serial() + 1
   @cells[slot].set_serial(serial)
-  serial
+  @handle_for(slot, serial)
 }
 
 pub fn Slots.set_value(edit self, slot: Int, take value: V) {
@@ -248,6 +239,14 @@ pub inline fn Slots.serial(self, slot: Int) -> Serial {
 
   if @is_counting() { return u64(@cells[slot].low) }
   @cells[slot].serial()
+}
+
+inline fn Slots.handle_for(self, slot: Int, serial: Serial) -> Handle<V> {
+  require serial <= u64.max_value() >> @number_bits
+  claim if 0 <= slot < @count() { @slot_in(result) == slot and @serial_in(result) == serial }
+
+  proof serial_fits(serial, @number_bits)
+  Handle { stamp: ((serial << @number_bits) | u64(slot)) ^ @mark }
 }
 
 inline fn Slots.slot_in(self, handle: Handle<V>) -> Int {

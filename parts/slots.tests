@@ -36,11 +36,11 @@ test "a slot wears out before its count can start over" {
 
 test "handles stay apart as the counter stops, and as a serial outgrows its low piece" {
   var slots = Slots<Text, Int>.new(3, mark), stale = List<Handle<Int>>()
-  kept = slots.handle_for(2, slots.fill(2, entry("kept")))
+  kept = slots.fill(2, entry("kept"))
   skip_to_counter_end(edit slots, each(0, 1, 2, 5))
   for round in 0..12 {
     slot = round % 2
-    handle = slots.handle_for(slot, slots.fill(slot, entry("seal")))
+    handle = slots.fill(slot, entry("seal"))
     expect handle == slots.handle(slot) and slots.locate(handle) == slot
     expect slots.locate(kept) == 2 and stale.all(each => slots.locate(each) is none)
     _ = slots.vacate(slot)
